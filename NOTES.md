@@ -1,0 +1,20 @@
+# Notes
+
+## Open questions
+SPEC.md leaves these open. Each is followed by what the program does today.
+
+- **What makes a branch "the oldest"?** A branch is as old as the oldest head on it, and a head keeps its age when it's grafted. So in a fork of two, the older branch always decides.
+- **Does a player vote once, or once for each head?** Once, and all their heads follow.
+- **Which combinations does power count?** All 2^n ways that n players can vote, shown as "4 of 8". Counting only the others' votes would halve both numbers.
+- **Where do the halves of a split head go?** On a new fork, where the head was, so a sprout only pays off after a later graft. If both stayed on the old fork, sprouting would nearly always beat grafting, and the neck would never branch.
+- **May one player hold all the power?** Yes, until the losers graft it away. With three players it's common, since the only other possibility is that all three are equal.
+- **Are scores public?** Only when the game ends, since a meal's points would give away secret tastes.
+
+## Rules that must always hold
+1. Each fork casts exactly one vote: that of most of its direct branches, or in a tie, that of the oldest.
+2. Voting for a dish never makes it lose, and a dish that everyone votes for is served.
+3. My power is exactly the number of voting combinations in which I'd change the result.
+4. No graft or sprout detaches a head, takes one from its owner or forms a loop.
+5. Only a player who lost the vote changes the hydra: once, in their turn, with a head of their own.
+6. My score is what the dishes that were served are worth to my tastes.
+7. Nobody is shown my tastes before the game ends, or my vote before the count.
