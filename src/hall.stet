@@ -1,0 +1,109 @@
+// The state that all connections share: who sits at which table, and what each has yet to be sent.
+// A change runs on a draft, so a command that's refused or panics leaves everything as it was.
+import shared_state { SharedState, Table, Tx, Visitor }
+import tasks
+import ./command { Command }
+import ./help
+import ./party { ClientId, Party }
+import ./refusal { Refusal }
+
+// A client that falls further behind than this is disconnected.
+pub const max_outbox_size = 64 << 10
+
+const output_added = tasks.Notify.new()
+
+pub shared port SharedHall = SharedState<Hall>
+
+// If `is_last` is set, the connection ends once the text has been sent.
+pub data Outbox { text: Text = "", is_last: Bool = false }
+
+type Client { outbox: Outbox = Outbox {}, table_name: Text? = none }
+
+// A party only lasts while one of its players is connected, so the listener's limit on connections
+// bounds both tables.
+pub type Hall {
+  clients: Table<ClientId, Client> = Table(),
+  parties: Table<Text, Party> = Table(),
+  connections_made: Int = 0,
+}
+
+fn Hall.visit_tables(edit self, edit visitor: Visitor) {
+  @clients.visit(edit visitor)
+  @parties.visit(edit visitor)
+}
+
+pub fn new() -> SharedState<Hall> { shared_state.new(Hall {}, Hall.visit_tables) }
+
+pub fn Hall.connect(edit self, edit tx: Tx) -> ClientId {
+  @connections_made += 1
+  client = ClientId(@connections_made)
+  @clients.put(client, Client {})
+  @tell(edit tx, client, help.welcome)
+  client
+}
+
+// This is a cleanup, which may be run twice.
+pub fn Hall.disconnect(edit self, edit tx: Tx, client: ClientId) {
+  if not @clients.has(client) { return }
+  if @clients.at(client).table_name is some(table_name) { @leave(edit tx, client, table_name) }
+  @clients.remove(client)
+}
+
+pub fn Hall.run(edit self, edit tx: Tx, client: ClientId, command: Command) {
+  match command {
+    :nothing => {}
+    :help => @tell(edit tx, client, help.commands)
+    :join(name, table_name) => @join(edit tx, client, name, table_name)
+    :leave => @leave(edit tx, client, @table_of(client))
+    :quit => {
+      @tell(edit tx, client, "Goodbye.")
+      @clients.at_to_edit(client).outbox.is_last = true
+    }
+    :at_table(action) => {
+      table_name = @table_of(client)
+      @parties.at_to_edit(table_name).act(client, action)
+      @deliver_mail(edit tx, table_name)
+    }
+  }
+}
+
+pub fn Hall.is_seated(self, client: ClientId) -> Bool { @clients.at(client).table_name is not none }
+
+fn Hall.table_of(self, client: ClientId) -> Text {
+  @clients.at(client).table_name else fail Refusal.not_seated
+}
+
+fn Hall.join(edit self, edit tx: Tx, client: ClientId, name: Str, table_name: Str) {
+  if @is_seated(client) { fail Refusal.already_seated }
+  @parties.get_or_insert(table_name, Party()).join(client, name)
+  @clients.at_to_edit(client).table_name = table_name
+  @deliver_mail(edit tx, table_name)
+}
+
+fn Hall.leave(edit self, edit tx: Tx, client: ClientId, table_name: Str) {
+  @parties.at_to_edit(table_name).leave(client)
+  @clients.at_to_edit(client).table_name = none
+  @deliver_mail(edit tx, table_name)
+  if @parties.at(table_name).is_deserted() { @parties.remove(table_name) }
+}
+
+fn Hall.deliver_mail(edit self, edit tx: Tx, table_name: Str) {
+  mail = @parties.at_to_edit(table_name).take_mail()
+  for letter in mail { @tell(edit tx, letter.to, letter.text) }
+}
+
+pub fn Hall.tell(edit self, edit tx: Tx, client: ClientId, text: Str) {
+  edit outbox = @clients.at_to_edit(client).outbox
+  if outbox.is_last { return }
+  outbox.is_last = outbox.text.size + text.size > max_outbox_size
+  outbox.text.add(if outbox.is_last { "! You fell too far behind.\n" } else { "{text}\n" })
+  tx.wake_all(output_signal(client))
+}
+
+pub fn output_signal(client: ClientId) -> tasks.Notify { output_added.derive(Int(client)) }
+
+pub fn Hall.has_output(self, client: ClientId) -> Bool { @clients.at(client).outbox.text != "" }
+
+pub fn Hall.take_outbox(edit self, client: ClientId) -> Outbox {
+  replace(edit @clients.at_to_edit(client).outbox, Outbox {})
+}

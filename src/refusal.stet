@@ -1,0 +1,12 @@
+// Every reason to turn a command down, and what the player is told.
+pub table Refusal | message: Str {
+  unreadable      | "Send plain UTF-8 text, with no control characters."
+  unknown_command | "That isn't a command. Type help for the list."
+  join_usage      | "Type join NAME, or join NAME TABLE."
+  bad_name        | "A name is 1 to 16 letters (a to z) or digits."
+  say_usage       | "Type say and then your message."
+  not_seated      | "Sit down first: join NAME."
+  already_seated  | "You're already at a table."
+  name_taken      | "Someone at that table has that name."
+  table_full      | "That table has seven players. Try another: join NAME TABLE."
+}

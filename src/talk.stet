@@ -1,0 +1,77 @@
+// Handles one connection: it runs each line as a command, and sends whatever is in its outbox.
+import net
+import shared_state
+import tasks
+import server/listener
+import ./command
+import ./hall { SharedHall, max_outbox_size, output_signal }
+import ./party { ClientId }
+
+const max_line_size = 1024
+
+// How long a client may stay silent before sitting down, or in the middle of a line.
+const patience = 5m
+
+pub const options: listener.Options = listener.Options {
+  idle_timeout: patience,
+  read_timeout: patience,
+  shutdown_timeout: 4s,
+  files_per_connection: 0,
+  memory_per_connection: 2 * max_outbox_size,
+  limits: tasks.Limits { cpu: :per_slice(10s), memory: 4 << 20 },
+}
+
+// However the connection ends, even in a panic, this takes its client out of the hall.
+unique type Visit { client: ClientId } cleanup disconnect(client)
+
+fn disconnect(client: ClientId) {
+  shared_state.change(SharedHall, (hall, tx) => hall.disconnect(edit tx, client))
+}
+
+pub fn handle_connection(edit connection: listener.Connection) {
+  visit = Visit { client: shared_state.change(SharedHall, (hall, tx) => hall.connect(edit tx)) }
+  loop {
+    outbox = shared_state.change(SharedHall, (hall, _) => hall.take_outbox(visit.client))
+    connection.send(outbox.text)
+    if outbox.is_last { return }
+
+    line = next_line(edit connection, visit.client) else continue
+    run_line(visit.client, line)
+  }
+}
+
+// Returns none if there's output to send before a line has arrived.
+fn next_line(edit connection: listener.Connection, client: ClientId) -> List<u8>? {
+  // A seated player may be waiting for friends. TCP keepalive drops one that's really gone.
+  is_seated = shared_state.read(SharedHall, hall => hall.is_seated(client))
+  connection.idle_timeout = if is_seated { forever } else { patience }
+
+  connection.mark_idle()
+  connection.read_line_or(
+    max_line_size,
+    output_signal(client),
+    () => shared_state.read(SharedHall, hall => hall.has_output(client)),
+  )
+}
+
+fn run_line(client: ClientId, line: [u8]) {
+  shared_state.change(
+    SharedHall,
+    (hall, tx) => hall.run(edit tx, client, command.parse(line)),
+  ) catch refusal {
+    shared_state.change(SharedHall, (hall, tx) => hall.tell(edit tx, client, "! {refusal.message}"))
+  }
+}
+
+// The listener calls this whenever a connection ends, unless handle_connection returned normally.
+pub fn send_goodbye(socket: net.Conn, reason: listener.EndReason) {
+  farewell = match reason {
+    :full => "! The server is full.\n"
+    :draining => "! The server is shutting down.\n"
+    :idle => "! You were silent for too long.\n"
+    :too_long => "! That line is too long.\n"
+    :stopped(_) | :closed | :aborted => return
+  }
+
+  _ = Net.write(socket, farewell)
+}
