@@ -2,8 +2,7 @@
 // deliver.
 import ./command { Action }
 import ./refusal { Refusal }
-
-const max_players = 7
+import ./seats { max_players }
 
 pub type ClientId = distinct Int
 pub data Letter { to: ClientId, text: Text }

@@ -9,4 +9,6 @@ pub table Refusal | message: Str {
   already_seated  | "You're already at a table."
   name_taken      | "Someone at that table has that name."
   table_full      | "That table has seven players. Try another: join NAME TABLE."
+  no_such_place   | "The hydra has no such head or fork. Type look to see it."
+  own_neck        | "That head is already there. Graft it onto another neck."
 }

@@ -1,0 +1,63 @@
+// A whole hydra, and the two ways in which it changes: sprouting and grafting.
+import ./neck { Branch, Head, Part, has_no_stumps, paths_to }
+import ./refusal { Refusal }
+import ./seats { PlayerCount, min_players }
+
+pub type Hydra { pub readonly neck: Branch, pub readonly heads: List<Head>, forks_grown: Int }
+  claim @heads.size >= min_players
+  claim every at, head in @heads { head.number == at + 1 }
+  // No head is detached, and the neck has no loop: exactly one path leads to each head, and no more
+  // than one to a fork.
+  claim every head: Head { paths_to(@neck, :head(head)) == Int(@heads.has(head)) }
+  claim every fork: Int { paths_to(@neck, :fork(fork)) <= Int(fork <= @forks_grown) }
+  claim has_no_stumps(@neck)
+
+// Each player starts with one head, and all of them are on one fork.
+pub fn Hydra.new(players: PlayerCount) -> Hydra {
+  claim result.heads.size == players
+  claim every seat, head in result.heads { head.owner == seat }
+
+  var heads = List<Head>(), branches = List<Branch>()
+  for seat in 0..players {
+    invariant heads.size == seat and branches.size == seat
+    invariant every at, head in heads { head.number == at + 1 and head.owner == at }
+    invariant every branch in branches { has_no_stumps(branch) }
+    invariant every part: Part {
+      branches.sum(branch => paths_to(branch, part)) == Int(part is :head(head) and heads.has(head))
+    }
+
+    youngest = Head { number: seat + 1, owner: seat }
+    heads.push(youngest)
+    branches.push(:head(youngest))
+  }
+
+  Hydra { neck: :fork(1, branches), heads, forks_grown: 1 }
+}
+
+// Splits `head` in two. Its neck forks, and the twin is the youngest head of all.
+pub fn Hydra.after_sprout(self, head: Head) -> Hydra {
+  require @heads.has(head)
+  claim result.heads.size == @heads.size + 1 and @heads.is_prefix_of(result.heads)
+  claim result.heads[@heads.size].owner == head.owner
+
+  twin = Head { number: @heads.size + 1, owner: head.owner }
+  forks_grown = @forks_grown + 1
+  Hydra {
+    neck: @neck.with_head(twin, :head(head), forks_grown),
+    heads: @heads + [twin],
+    forks_grown,
+  }
+}
+
+// Moves `head` to another fork, or onto another head's neck, which then forks.
+pub fn Hydra.after_graft(self, head: Head, onto: Part) -> Hydra {
+  require @heads.has(head)
+  claim if succeeds { result.heads == @heads }
+
+  if not @neck.has(onto) { fail Refusal.no_such_place }
+  rest = @neck.without_head(head)
+  if not rest.has(onto) or @neck.fork_below(head) == onto { fail Refusal.own_neck }
+
+  forks_grown = @forks_grown + Int(onto is :head(_))
+  Hydra { neck: rest.with_head(head, onto, forks_grown), heads: @heads, forks_grown }
+}

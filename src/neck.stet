@@ -1,0 +1,109 @@
+// The branching neck, and the two edits that every move is made from.
+import ./seats { Seat }
+
+// Heads are numbered in order of birth, so a lower number is older.
+pub data Head { number: Int, owner: Seat }
+
+pub type Branch = head(Head) | fork(number: Int, branches: List<Branch>)
+
+// One head or one fork, without what grows on it.
+pub type Part = head(Head) | fork(Int)
+
+// The number of ways to get from the bottom of `branch` to `part`.
+pub spec fn paths_to(branch: Branch, part: Part) -> Int {
+  claim result >= 0
+
+  match branch {
+    :head(head) => Int(part == :head(head))
+    :fork(number, branches) =>
+      Int(part == :fork(number)) + branches.sum(inner => paths_to(inner, part))
+  }
+}
+
+// Every fork has at least two branches.
+pub spec fn has_no_stumps(branch: Branch) -> Bool {
+  match branch {
+    :head(_) => true
+    :fork(_, branches) => branches.size >= 2 and every inner in branches { has_no_stumps(inner) }
+  }
+}
+
+pub fn Branch.bottom(self) -> Part {
+  match self {
+    :head(head) => :head(head)
+    :fork(number, _) => :fork(number)
+  }
+}
+
+pub fn Branch.has(self, part: Part) -> Bool {
+  claim result == (paths_to(self, part) > 0)
+
+  @bottom() == part or (self is :fork(_, branches) and way_to(branches, part) is not none)
+}
+
+// Returns the position of the branch that leads to `part`.
+fn way_to(branches: [Branch], part: Part) -> Size? {
+  claim if result is some(at) { at < branches.size and paths_to(branches[at], part) > 0 }
+  claim (result is none) == (branches.sum(inner => paths_to(inner, part)) == 0)
+
+  for at, branch in branches {
+    invariant branches[..at].sum(inner => paths_to(inner, part)) == 0
+
+    if branch.has(part) { return at }
+  }
+
+  none
+}
+
+// Returns the fork that has `head` as a direct branch.
+pub fn Branch.fork_below(self, head: Head) -> Part? {
+  :fork(number, branches) = self else return none
+  branches[try way_to(branches, :head(head))].fork_below(head) else Part.fork(number)
+}
+
+// Adds `head` to a fork, or to another head's neck, which then becomes the fork `new_fork`.
+pub fn Branch.with_head(self, head: Head, onto: Part, new_fork: Int) -> Branch {
+  proved require paths_to(self, onto) > 0 and has_no_stumps(self)
+  claim has_no_stumps(result)
+  claim every part: Part {
+    paths_to(result, part)
+      == paths_to(self, part)
+        + Int(part == :head(head))
+        + Int(onto is :head(_) and part == :fork(new_fork))
+  }
+
+  :fork(number, branches) = self else return :fork(new_fork, [self, :head(head)])
+  var grown = branches
+  if onto == :fork(number) {
+    grown.push(:head(head))
+  } else {
+    at = way_to(branches, onto) else panic("the place isn't on this branch")
+    grown[at] = branches[at].with_head(head, onto, new_fork)
+  }
+
+  :fork(number, grown)
+}
+
+// Takes `head` off. A fork that's left with one branch straightens into that branch.
+pub fn Branch.without_head(self, head: Head) -> Branch {
+  proved require self is :fork(_, _) and paths_to(self, :head(head)) > 0 and has_no_stumps(self)
+  claim has_no_stumps(result)
+  claim every other: Head {
+    paths_to(result, :head(other)) == paths_to(self, :head(other)) - Int(other == head)
+  }
+
+  claim every fork: Int { paths_to(result, :fork(fork)) <= paths_to(self, :fork(fork)) }
+
+  :fork(number, branches) = self else panic("a lone head can't be taken off")
+  at = way_to(branches, :head(head)) else panic("the head isn't on this branch")
+  var rest = branches
+  if branches[at] is :fork(_, _) {
+    rest[at] = branches[at].without_head(head)
+  } else if branches.size == 2 {
+    return branches[1 - at]
+  } else {
+    _ = rest.remove(at)
+  }
+
+  :fork(number, rest)
+}
