@@ -73,3 +73,12 @@ pub fn combinations(players: Int) -> List<List<Bool>> {
   shorter = combinations(players - 1)
   shorter.map(votes => votes + [false]) + shorter.map(votes => votes + [true])
 }
+
+pub fn Model.power(self, players: Int, player: Int) -> Int {
+  fork = @lowest_fork()
+  combinations(players).count(votes => {
+    var changed = copy votes
+    changed[player] = not votes[player]
+    @votes_for_b(fork, votes) != @votes_for_b(fork, changed)
+  })
+}
