@@ -1,0 +1,59 @@
+// The dishes, what they're worth to a player, and the random deal that starts a game.
+import ./voting { Side }
+
+// A game has one lunch on each of these days.
+pub const days: List<Text> = [
+  "Monday", "Tuesday", "Wednesday", "Thursday", "Friday", "Saturday", "Sunday",
+]
+
+pub type Flavor = crunchy | slimy | smoky | sour | spicy | sweet
+
+// There's one dish for each pair of flavors, so the whole menu is worth the same to everyone.
+pub table Dish | title: Str            | first: Flavor | second: Flavor {
+  snails       | "snails in the shell" | :crunchy      | :slimy
+  knight       | "knight in armor"     | :crunchy      | :smoky
+  oars         | "pickled oars"        | :crunchy      | :sour
+  scorpions    | "fried scorpions"     | :crunchy      | :spicy
+  apples       | "golden apples"       | :crunchy      | :sweet
+  eels         | "smoked eels"         | :slimy        | :smoky
+  soup         | "swamp soup"          | :slimy        | :sour
+  kraken       | "kraken curry"        | :slimy        | :spicy
+  trifle       | "frogspawn trifle"    | :slimy        | :sweet
+  sandals      | "charred sandals"     | :smoky        | :sour
+  wings        | "phoenix wings"       | :smoky        | :spicy
+  boar         | "honey-roast boar"    | :smoky        | :sweet
+  harpy        | "hot and sour harpy"  | :sour         | :spicy
+  pomegranates | "pomegranates"        | :sour         | :sweet
+  hero         | "gingerbread hero"    | :spicy        | :sweet
+}
+
+pub data Meal { a: Dish, b: Dish }
+
+pub fn Meal.dish(self, side: Side) -> Dish {
+  if side == :a { @a } else { @b }
+}
+
+// A player's ranking of the flavors. A flavor's position in it is its points, from 0 to 5.
+pub data Tastes { worst_first: List<Flavor> }
+
+pub fn Tastes.points_for_flavor(self, flavor: Flavor) -> Size {
+  @worst_first.find(flavor) else panic("every flavor is ranked")
+}
+
+pub fn Tastes.points(self, dish: Dish) -> Int {
+  @points_for_flavor(dish.first) + @points_for_flavor(dish.second)
+}
+
+pub fn deal_tastes() -> Tastes { Tastes { worst_first: shuffled(Flavor.all) } }
+
+pub fn deal_meals() -> List<Meal> {
+  dishes = shuffled(Dish.all)
+  List.filled_by(days.size, day => Meal { a: dishes[2 * day], b: dishes[2 * day + 1] })
+}
+
+// This doesn't use a seeded generator, whose public results would give away the secret ones.
+pub fn shuffled<T: Copy>(items: [T]) -> List<T> {
+  var deck = copy items
+  for at in 0..deck.size { deck.swap(at, Random.below(at + 1)) }
+  deck
+}
