@@ -1,4 +1,5 @@
-// A whole hydra, and the two ways in which it changes: sprouting and grafting.
+// A whole hydra, and the two ways in which it changes: sprouting and grafting. Each makes a new
+// hydra, which is cheap at a few dozen heads, so a refused move can't leave one half changed.
 import ./neck { Branch, Head, Part, has_no_stumps, paths_to }
 import ./refusal { Refusal }
 import ./seats { PlayerCount, min_players }
@@ -44,7 +45,7 @@ pub fn Hydra.after_sprout(self, head: Head) -> Hydra {
   forks_grown = @forks_grown + 1
   Hydra {
     neck: @neck.with_head(twin, :head(head), forks_grown),
-    heads: @heads + [twin],
+    heads: (copy @heads) + [twin],
     forks_grown,
   }
 }
@@ -59,5 +60,5 @@ pub fn Hydra.after_graft(self, head: Head, onto: Part) -> Hydra {
   if not rest.has(onto) or @neck.fork_below(head) == onto { fail Refusal.own_neck }
 
   forks_grown = @forks_grown + Int(onto is :head(_))
-  Hydra { neck: rest.with_head(head, onto, forks_grown), heads: @heads, forks_grown }
+  Hydra { neck: rest.with_head(head, onto, forks_grown), heads: copy @heads, forks_grown }
 }

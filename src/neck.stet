@@ -72,8 +72,8 @@ pub fn Branch.with_head(self, head: Head, onto: Part, new_fork: Int) -> Branch {
         + Int(onto is :head(_) and part == :fork(new_fork))
   }
 
-  :fork(number, branches) = self else return :fork(new_fork, [self, :head(head)])
-  var grown = branches
+  :fork(number, branches) = self else return :fork(new_fork, [copy self, :head(head)])
+  var grown = copy branches
   if onto == :fork(number) {
     grown.push(:head(head))
   } else {
@@ -96,7 +96,7 @@ pub fn Branch.without_head(self, head: Head) -> Branch {
 
   :fork(number, branches) = self else panic("a lone head can't be taken off")
   at = way_to(branches, :head(head)) else panic("the head isn't on this branch")
-  var rest = branches
+  var rest = copy branches
   if branches[at] is :fork(_, _) {
     rest[at] = branches[at].without_head(head)
   } else if branches.size == 2 {

@@ -11,4 +11,7 @@ pub table Refusal | message: Str {
   table_full      | "That table has seven players. Try another: join NAME TABLE."
   no_such_place   | "The hydra has no such head or fork. Type look to see it."
   own_neck        | "That head is already there. Graft it onto another neck."
+  not_your_head   | "That head isn't yours."
+  not_your_move   | "It isn't your move. The losers of each vote move, one at a time."
+  not_voting      | "There's no vote just now."
 }

@@ -1,0 +1,164 @@
+// One game: each day a vote, a meal, and a move for each player who lost.
+import ./hydra { Hydra }
+import ./menu { Dish, Meal, Tastes }
+import ./move { Move, after_move }
+import ./power { power_of }
+import ./refusal { Refusal }
+import ./seats { PlayerCount, Seat, max_players }
+import ./voting { Ballots, Side, choice, rightful_vote, switched, vote_of }
+
+// What each seat has voted for so far.
+pub type Votes = [Side?; max_players]
+
+const no_votes: Votes = [none; max_players]
+
+// `movers` are the losers who have yet to move, in order.
+pub type Phase = voting(votes: Votes) | moving(movers: List<Seat>) | over
+
+pub type Game {
+  pub readonly players: PlayerCount,
+  pub readonly tastes: List<Tastes>,
+  pub readonly meals: List<Meal>,
+  pub readonly served: List<Dish> = [],
+  pub readonly hydra: Hydra,
+  pub readonly phase: Phase = :voting(no_votes),
+}
+  claim @tastes.size == @players
+  claim if @phase is :over { @served.size == @meals.size } else { @served.size < @meals.size }
+  claim if @phase is :moving(movers) { movers.size > 0 }
+
+pub fn Game.new(take tastes: List<Tastes>, take meals: List<Meal>) -> Game {
+  require meals.size > 0
+
+  players = PlayerCount(tastes.size)
+  Game { players, tastes, meals, hydra: Hydra(players) }
+}
+
+// The meal that's being voted on, or during the moves, the one that comes next.
+pub fn Game.next_meal(self) -> Meal {
+  require @phase is not :over
+
+  @meals[@served.size]
+}
+
+pub fn Game.seats(self) -> List<Seat> { List.filled_by(@players, seat => Seat(seat)) }
+
+pub fn Game.power(self, seat: Seat) -> Int { power_of(@hydra.neck, @players, seat) }
+
+pub fn Game.score(self, seat: Seat) -> Int { @served.sum(dish => @tastes[seat].points(dish)) }
+
+pub fn Game.leaders(self) -> List<Seat> {
+  seats = @seats()
+  seats.filter(seat => seats.all(rival => @score(rival) <= @score(seat)))
+}
+
+// The players who have a vote to cast or a move to make now.
+pub fn Game.awaited(self) -> List<Seat> {
+  match @phase {
+    :voting(votes) => @seats().filter(seat => votes[seat] is none)
+    :moving(movers) => [movers[0]]
+    :over => []
+  }
+}
+
+// A player may change their vote until the count.
+pub fn Game.vote(edit self, seat: Seat, side: Side) {
+  require seat < @players
+  claim succeeds == (old @phase is :voting(_))
+  claim identical(self, Game { ..old self, phase: @phase })
+  claim if old @phase is :voting(earlier) {
+    @phase is :voting(votes) and every voter: Seat {
+      votes[voter] == if voter == seat { side } else { earlier[voter] }
+    }
+  } else {
+    @phase == old @phase
+  }
+
+  :voting(votes) = edit @phase else fail Refusal.not_voting
+  votes[seat] = side
+}
+
+// Counts the votes, serves the winning dish, and returns how everyone's heads voted.
+pub fn Game.serve(edit self) -> Ballots {
+  require @phase is :voting(_)
+  claim @served == old @served + [(old self).next_meal().dish(rightful_vote(@hydra.neck, result))]
+  claim identical(self, Game { ..old self, served: @served, phase: @phase })
+  claim if old @phase is :voting(votes) {
+    every seat: Seat { choice(result, seat) == (votes[seat] else :a) }
+  }
+
+  // Unless that was the last meal, each loser gets one move, and nobody else gets any.
+  claim if old @phase is :voting(votes) and @phase is not :over {
+    every seat in 0..@players {
+      moves_due(@phase, seat)
+        == Int(votes[seat] is some(side) and side != rightful_vote(@hydra.neck, result))
+    }
+  }
+
+  :voting(votes) = @phase else panic("there's no vote to count")
+  ballots = ballots_from(votes)
+  winner = vote_of(@hydra.neck, ballots)
+
+  // The weakest loser moves last, and so has the last word.
+  movers = voters_for(votes, winner.other()).sorted_by(seat => -@power(seat))
+  @served.push(@next_meal().dish(winner))
+  @phase = if @served.size == @meals.size { :over } else { phase_for(movers) }
+  ballots
+}
+
+pub fn Game.move(edit self, seat: Seat, move: Move) {
+  claim if succeeds { old @phase is :moving(movers) and movers[0] == seat }
+  claim if succeeds { @hydra == after_move(old @hydra, seat, move) }
+  claim if succeeds {
+    every mover: Seat {
+      moves_due(@phase, mover) == moves_due(old @phase, mover) - Int(mover == seat)
+    }
+  }
+
+  claim identical(self, Game { ..old self, hydra: @hydra, phase: @phase })
+  claim if fails { identical(self, old self) }
+
+  :moving(movers) = @phase else fail Refusal.not_your_move
+  if movers[0] != seat { fail Refusal.not_your_move }
+  @hydra = after_move(@hydra, seat, move)
+  @phase = phase_for(movers[1..])
+}
+
+pub spec fn moves_due(phase: Phase, seat: Seat) -> Int {
+  if phase is :moving(movers) { movers.count_of(seat) } else { 0 }
+}
+
+fn phase_for(movers: [Seat]) -> Phase {
+  if movers.is_empty() { :voting(no_votes) } else { :moving(movers) }
+}
+
+fn voters_for(votes: Votes, side: Side) -> List<Seat> {
+  claim every seat: Seat { result.count_of(seat) == Int(votes[seat] == side) }
+
+  var voters = List<Seat>()
+  for seat, vote in votes {
+    invariant every voter: Seat {
+      voters.count_of(voter) == Int(voter < seat and votes[voter] == side)
+    }
+
+    if vote == side { voters.push(seat) }
+  }
+
+  voters
+}
+
+// The heads of a player who didn't vote go for dish a.
+fn ballots_from(votes: Votes) -> Ballots {
+  claim every seat: Seat { choice(result, seat) == (votes[seat] else :a) }
+
+  var ballots: Ballots = 0
+  for seat, vote in votes {
+    invariant every voter: Seat {
+      (choice(ballots, voter) == :b) == (voter < seat and votes[voter] == :b)
+    }
+
+    if vote == :b { ballots = switched(ballots, seat) }
+  }
+
+  ballots
+}

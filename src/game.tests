@@ -1,0 +1,81 @@
+import ./menu { Flavor }
+
+// Seat 0 gets 9 points for the hero and 1 for the snails, and for the others it's the reverse.
+fn game_of(players: Size, days: Size = 3) -> Game {
+  tastes = List.filled_by(players, seat => Tastes {
+    worst_first: if seat == 0 { copy Flavor.all[..] } else { Flavor.all.reversed() },
+  })
+
+  Game(tastes, List.filled(days, Meal { a: :hero, b: :snails }))
+}
+
+// `votes` has a letter for each seat, or a dash for a player who doesn't vote.
+fn Game.dine(edit self, votes: Str) {
+  for seat, vote in votes.bytes {
+    if vote != '-' {
+      @vote(seat, if vote == 'a' { :a } else { :b })
+    }
+  }
+
+  _ = @serve()
+}
+
+test "everyone scores the dish that's served, however they voted" {
+  var game = game_of(3)
+  game.dine("aab")
+  expect game.served == [:hero]
+  expect game.seats().map(seat => game.score(seat)) == [9, 1, 1]
+}
+
+test "a player's last vote is the one that counts" {
+  var game = game_of(3)
+  game.vote(0, :a)
+  game.vote(0, :b)
+  expect game.awaited() == [1, 2]
+  game.dine("-ab")
+  expect game.served == [:snails]
+}
+
+test "a missing vote counts for dish a, and earns no move" {
+  var game = game_of(3)
+  game.dine("-bb")
+  expect game.phase == :voting(no_votes)
+  game.dine("--b")
+  expect game.served == [:snails, :hero]
+}
+
+test "only a loser moves, once, in turn, and with their own head" {
+  var game = game_of(5)
+  expect game.move(0, :sprout(1)) fails :not_your_move
+  game.dine("ababa")
+  expect game.vote(0, :a) fails :not_voting
+  expect game.move(0, :sprout(1)) fails :not_your_move
+  expect game.move(3, :sprout(4)) fails :not_your_move
+  expect game.move(1, :sprout(4)) fails :not_your_head
+  expect game.move(1, :graft(4, :head(1))) fails :not_your_head
+  expect game.move(1, :sprout(each(0, 6, Int.min_value()))) fails :no_such_place
+  expect game.move(1, :graft(2, :head(6))) fails :no_such_place
+
+  game.move(1, :sprout(2))
+  expect game.move(1, :sprout(2)) fails :not_your_move
+  game.move(3, :graft(4, :fork(2)))
+  expect game.phase == :voting(no_votes)
+}
+
+test "the most powerful loser moves first" {
+  var game = game_of(5)
+  game.dine("baaaa")
+  game.move(0, :graft(1, :head(2)))  // This silences seat 1.
+  game.dine("abaab")
+  expect game.phase == :moving([4, 1])
+}
+
+test "the last meal ends the game, and equal scores share the win" {
+  var game = game_of(3, days: 2)
+  game.dine("aaa")
+  expect game.leaders() == [0]
+  game.dine("abb")
+  expect game.phase == :over and game.awaited() == []
+  expect game.score(0) == 10 and game.leaders() == [0, 1, 2]
+  expect game.vote(0, :a) fails :not_voting
+}
