@@ -48,21 +48,14 @@ pub fn tally(branches: [Branch], ballots: Ballots) -> Tally {
     branches.size > 0 and result.winner == rightful_vote(branches[first_born(branches)], ballots)
   }
 
-  var for_a = 0
-  for at, branch in branches {
-    invariant for_a == branches[..at].count(each => rightful_vote(each, ballots) == :a)
+  votes = branches.map(branch => vote_of(branch, ballots))
 
-    if vote_of(branch, ballots) == :a { for_a += 1 }
-  }
+  // This saves the prover a long search.
+  prove votes == branches.map(branch => rightful_vote(branch, ballots))
 
+  for_a = votes.count(vote => vote == :a)
   for_b = branches.size - for_a
-  winner = if for_a == for_b {
-    vote_of(branches[oldest(branches)], ballots)
-  } else if for_a > for_b {
-    :a
-  } else {
-    :b
-  }
+  winner = if for_a == for_b { votes[oldest(branches)] } else if for_a > for_b { :a } else { :b }
 
   Tally { for_a, for_b, winner }
 }

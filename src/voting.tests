@@ -34,6 +34,15 @@ test "the oldest branch settles a tie with its own vote, even against its oldest
   expect count([head(2), :fork(2, [head(3), head(4), head(1)])], "aabb") == (1, 1, :b)
 }
 
+test "a long neck with a tie at every fork is counted promptly" {
+  var neck = head(1)
+  for number in 2..=43 {
+    neck = :fork(number, [neck, :head(Head { number, owner: 1 })])
+  }
+
+  expect vote_of(neck, ballots_of([true, false])) == :b
+}
+
 fn expect_same_counts(branch: Branch, model: Model, votes: [Bool]) {
   :fork(number, branches) = branch else return
   expected = model.branches(-number)
