@@ -67,7 +67,7 @@ pub fn oldest(branches: [Branch]) -> Size {
   branches.find_min_by(branch => oldest_head(branch)) else panic("a fork has no branches")
 }
 
-fn oldest_head(branch: Branch) -> Int {
+pub fn oldest_head(branch: Branch) -> Int {
   claim result == birth(branch)
 
   match branch {

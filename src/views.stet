@@ -1,0 +1,104 @@
+// What players are told about a game. A view that takes a `viewer` is for that player alone.
+import unicode
+import ./drawing
+import ./game { Game }
+import ./menu { days }
+import ./move { Move }
+import ./power { combination_count }
+import ./seats { Seat }
+import ./voting { Ballots, Side }
+
+pub fn heading(game: Game) -> Text {
+  "== {days[game.served.size]}, lunch {game.served.size + 1} of {game.meals.size} =="
+}
+
+pub fn board(game: Game, names: [Text]) -> Text {
+  powers = game.seats().map(seat => "{names[seat]} {game.power(seat)}")
+  "{drawing.hydra(game.hydra.neck, names)}\n{power_line(game, powers)}"
+}
+
+fn power_line(game: Game, powers: [Text]) -> Text {
+  "Power, out of {combination_count(game.players)} combinations: {powers.join(", ")}."
+}
+
+pub fn tastes(game: Game, viewer: Seat) -> Text {
+  own = game.tastes[viewer]
+  flavors =
+    own.worst_first.reversed().map(flavor => "{flavor.name} {own.points_for_flavor(flavor)}")
+  "Your secret tastes: {flavors.join(", ")}."
+}
+
+pub fn score(game: Game, viewer: Seat) -> Text { "Your score is {game.score(viewer)}." }
+
+// What the game is waiting for, under the dishes that are at stake.
+pub fn prompt(game: Game, names: [Text], viewer: Seat) -> Text {
+  request = match game.phase {
+    :voting(votes) => match votes[viewer] {
+      some(side) => "You've voted {side.name}. {waiting_for(game, names)}"
+      none => "Type vote a or vote b."
+    }
+    :moving(movers) if movers[0] == viewer => "Your move: sprout HEAD, graft HEAD PLACE, or pass."
+    :moving(movers) => "Waiting for {names[movers[0]]} to move."
+    :over => panic("a finished game waits for nothing")
+  }
+
+  "{days[game.served.size]}'s menu:\n{dishes(game, viewer)}{request}"
+}
+
+fn dishes(game: Game, viewer: Seat) -> Text {
+  var rows = List<List<Text>>()
+  for side in Side.all {
+    dish = game.next_meal().dish(side)
+    points = game.tastes[viewer].points(dish)
+    rows.push([
+      "  {side.name}",
+      dish.title,
+      "{dish.first.name}, {dish.second.name}",
+      "worth {points} to you",
+    ])
+  }
+
+  unicode.format_table(rows, [])
+}
+
+pub fn waiting_for(game: Game, names: [Text]) -> Text {
+  "Waiting for {list_names(game.awaited(), names)}."
+}
+
+// The count for the meal that has just been served.
+pub fn lunch(game: Game, names: [Text], viewer: Seat, ballots: Ballots) -> Text {
+  dish = game.served.last() else panic("nothing has been served")
+  var lines: List<Text> = [
+    "-- The count --",
+    drawing.count(game.hydra.neck, names, ballots),
+    "The hydra eats the {dish.title}, worth {game.tastes[viewer].points(dish)} to you. {score(game, viewer)}",
+  ]
+  if game.phase is :moving(movers) { lines.push("Losers to move: {list_names(movers, names)}.") }
+  lines.join("\n")
+}
+
+pub fn move_made(name: Str, move: Move) -> Text {
+  match move {
+    :sprout(head) => "{name} splits h{head} in two."
+    :graft(head, :head(host)) => "{name} grafts h{head} onto the neck of h{host}."
+    :graft(head, :fork(fork)) => "{name} grafts h{head} onto f{fork}."
+    :pass => "{name} passes."
+  }
+}
+
+// Shows what every meal was worth to everyone.
+pub fn bill(game: Game, names: [Text]) -> Text {
+  require game.phase is :over
+
+  var rows: List<List<Text>> = [[""] + names]
+  for day, dish in game.served {
+    points = game.tastes.map(own => "{own.points(dish)}")
+    rows.push(["{days[day].first_bytes(3)} {dish.title}"] + points)
+  }
+
+  rows.push(["Total"] + game.seats().map(seat => "{game.score(seat)}"))
+  columns = unicode.format_table(rows, [unicode.Align.left] + names.map(_ => unicode.Align.right))
+  "== The bill ==\n{columns}Best fed: {list_names(game.leaders(), names)}!"
+}
+
+fn list_names(seats: [Seat], names: [Text]) -> Text { seats.map(seat => names[seat]).join(", ") }
