@@ -18,3 +18,14 @@ SPEC.md leaves these open. Each is followed by what the program does today.
 5. Only a player who lost the vote changes the hydra: once, in their turn, with a head of their own.
 6. My score is what the dishes that were served are worth to my tastes.
 7. Nobody is shown my tastes before the game ends, or my vote before the count.
+
+## Other rules that players would notice
+- Names of players and tables are 1 to 16 ASCII letters or digits, and are put in lower case.
+- Anyone at a table may start its game. Seats, and so the heads' ages, are then drawn at random.
+- The hydra starts as one fork with a head for each player. No dish is offered twice in a game.
+- A head can't be grafted onto itself or onto the fork that it's already on. A fork that's left with one branch straightens, and its number isn't used again.
+- Losers with equal power move in the order of their oldest heads. They can see the next day's dishes, and nobody moves after the last lunch.
+- Players with the same top score share the win.
+- The heads of a player who doesn't vote go for dish a, and that player gets no move.
+- A game doesn't wait for a player who has left. Their heads stay on, and still score. A table closes, with its game, once all its players have left.
+- A refused command gets a line that begins with `!`, and the connection stays open. A line of over 1,024 bytes ends it, and so do 64 KB of unsent output, and five minutes' silence when unseated or in the middle of a line.

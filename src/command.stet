@@ -1,5 +1,7 @@
 // Turns a line from a player into a command.
+import ./move { Move, Place }
 import ./refusal { Refusal }
+import ./voting { Side }
 
 const max_name_size = 16
 const default_table = "lunch"
@@ -7,13 +9,14 @@ const default_table = "lunch"
 pub type Command =
   | nothing
   | help
+  | rules
   | join(name: Text, table_name: Text)
   | leave
   | quit
   | at_table(Action)
 
 // What a player can do once they're seated.
-pub type Action = look | say(Text)
+pub type Action = look | say(Text) | start | vote(Side) | move(Move)
 
 pub fn parse(line: [u8]) -> Command {
   text = (line.utf8() else fail Refusal.unreadable).replace("\t", " ").trim()
@@ -21,9 +24,12 @@ pub fn parse(line: [u8]) -> Command {
   // With a control character, a message could redraw another player's screen.
   if text.char_list().any(char => char.is_unsafe_to_print()) { fail Refusal.unreadable }
 
-  match text.lower_ascii().words().list() {
+  lower = text.lower_ascii()
+  words = lower.words().list()
+  match words {
     [] => :nothing
     ["help"] => :help
+    ["rules"] => :rules
     ["join", name] => :join(parse_name(name), default_table)
     ["join", name, table_name] => :join(parse_name(name), parse_name(table_name))
     ["join", ..] => fail Refusal.join_usage
@@ -32,6 +38,11 @@ pub fn parse(line: [u8]) -> Command {
     ["look"] => :at_table(:look)
     ["say"] => fail Refusal.say_usage
     ["say", ..] => :at_table(:say(text["say".size..].trim()))
+    ["start"] => :at_table(:start)
+    ["vote", side] => :at_table(:vote(Side.from_name(side) else fail Refusal.vote_usage))
+    ["vote", ..] => fail Refusal.vote_usage
+    ["sprout" | "graft" | "pass", ..] =>
+      :at_table(:move(parse_move(words) else fail Refusal.move_usage))
     else => fail Refusal.unknown_command
   }
 }
@@ -41,3 +52,19 @@ fn parse_name(word: Str) -> Text {
   if not is_plain or word.size > max_name_size { fail Refusal.bad_name }
   word
 }
+
+fn parse_move(words: [Str]) -> Move? {
+  match words {
+    ["sprout", head] => :sprout(try parse_label(head, "h"))
+    ["graft", head, place] => :graft(try parse_label(head, "h"), try parse_place(place))
+    ["pass"] => :pass
+    else => none
+  }
+}
+
+fn parse_place(word: Str) -> Place? {
+  if parse_label(word, "h") is some(head) { :head(head) } else { :fork(try parse_label(word, "f")) }
+}
+
+// Reads the number in a label such as "h12".
+fn parse_label(word: Str, letter: Str) -> Int? { (try word.strip_prefix(letter)).to_int() }

@@ -9,8 +9,18 @@ expect parse(" Say  Crème brûlée, Bob?") == :at_table(:say("Crème brûlée, 
 expect parse("say") fails :say_usage
 expect parse("say hello\rbob has left") fails :unreadable
 expect parse([0xff]) fails :unreadable
+expect parse("Vote B") == :at_table(:vote(:b))
+expect parse(each("vote", "vote c", "vote a b")) fails :vote_usage
+expect parse("sprout H12") == :at_table(:move(:sprout(12)))
+expect parse("graft h2 h5") == :at_table(:move(:graft(2, :head(5))))
+expect parse("graft h2 f5") == :at_table(:move(:graft(2, :fork(5))))
+
+expect parse(
+  each("sprout", "sprout 2", "graft f2 f1", "graft h1", "sprout h99999999999999999999")
+) fails :move_usage
+
 expect parse("dance") fails :unknown_command
 
 test "any line is read or refused" (line: List<u8>) {
-  _ = parse(concat([each("", "say ", "join "), line])) catch _ { return }
+  _ = parse(concat([each("", "say ", "join ", "graft h1 f"), line])) catch _ { return }
 }

@@ -53,6 +53,7 @@ pub fn Hall.run(edit self, edit tx: Tx, client: ClientId, command: Command) {
   match command {
     :nothing => {}
     :help => @tell(edit tx, client, help.commands)
+    :rules => @tell(edit tx, client, help.rules)
     :join(name, table_name) => @join(edit tx, client, name, table_name)
     :leave => @leave(edit tx, client, @table_of(client))
     :quit => {

@@ -99,3 +99,80 @@ test "a shutdown tells the players, and doesn't wait for them" with scenarios {
     expect receive("ann") == "! The server is shutting down.\n"
   })
 }
+
+const trio = ["ann", "bob", "cy"]
+
+fn start_game() {
+  seat(trio)
+  expect send("ann", "start").contains("== Monday, lunch 1 of 7 ==")
+  for name in trio { _ = receive(name) }
+}
+
+// Has ann lose the vote, and returns the label of her head.
+fn outvote_ann() -> Text {
+  _ = send("bob", "vote a")
+  _ = send("cy", "vote a")
+  reply = send("ann", "vote b")
+  expect reply.contains("(2 for a, 1 for b)") and reply.contains("Your move:")
+  ["h1", "h2", "h3"].first_where(head => reply.contains("{head} ann")) else panic("ann has no head")
+}
+
+test "a game starts with three players, and then nobody can join" with scenarios {
+  with_server(() => {
+    seat(["ann", "bob"])
+    expect send("ann", "start") == "! A game needs at least three players.\n"
+    expect send("ann", "vote a") == "! The game hasn't started.\n"
+    seat(["cy"])
+    expect send("cy", "start").contains("Your secret tastes: ")
+    expect send("cy", "start") == "! The game has already started.\n"
+    expect send("dee", "join dee").contains("! That table is in the middle of a game.")
+  })
+}
+
+test "a week is played through to the bill, and the table can play again" with scenarios {
+  with_server(() => {
+    start_game()
+    head = outvote_ann()
+    expect send("bob", "sprout {head}").contains("! It isn't your move.")
+    expect send("ann", "sprout {head}").starts_with("ann splits {head} in two.\n\n== Tuesday")
+    expect receive("bob").contains("`- h4 ann")
+
+    for _ in 0..6 {
+      expect not receive("ann").contains("The bill")
+      for name in trio { _ = send(name, "vote b") }
+    }
+
+    expect receive("ann").contains("== The bill ==")
+    expect send("ann", "start").contains("== Monday")
+  })
+}
+
+test "votes that arrive at once are all counted, once" with scenarios {
+  with_server(() => {
+    start_game()
+    replies =
+      simulate(only: [], () => tasks.map(trio, name => send(name, "vote b") + receive(name)))
+    for reply in replies {
+      expect reply.count("-- The count --") == 1 and reply.contains("(0 for a, 3 for b)")
+    }
+  })
+}
+
+test "a game doesn't wait for a player who has gone" with scenarios {
+  with_server(() => {
+    start_game()
+    _ = outvote_ann()
+    close("ann")
+    expect receive("bob").contains("ann leaves.\nann passes.\n\n== Tuesday")
+    _ = send("bob", "vote b")
+    expect send("cy", "vote b").contains("(1 for a, 2 for b)")
+  })
+}
+
+test "a table that everyone has left is free again" with scenarios {
+  with_server(() => {
+    start_game()
+    for name in trio { _ = send(name, "leave") }
+    expect send("dee", "join dee").contains("At the table: dee.")
+  })
+}

@@ -1,53 +1,174 @@
 // The players at one table. A party does no input or output: it leaves mail for the hall to
 // deliver.
 import ./command { Action }
+import ./game { Game }
+import ./menu
+import ./move { Move }
 import ./refusal { Refusal }
-import ./seats { max_players }
+import ./seats { Seat, max_players, min_players }
+import ./views
+import ./voting { Ballots, Side }
 
 pub type ClientId = distinct Int
 pub data Letter { to: ClientId, text: Text }
 
-type Member { name: Text, client: ClientId }
+// A member who leaves during a game keeps their seat until it ends, but has no client.
+type Member { name: Text, client: ClientId? }
 
-pub type Party { members: List<Member> = [], mail: List<Letter> = [] }
+// A game is put away as soon as it's over.
+pub type Party { members: List<Member> = [], game: Game? = none, mail: List<Letter> = [] }
 
 pub fn Party.new() -> Party { Party {} }
 
 pub fn Party.take_mail(edit self) -> List<Letter> { replace(edit @mail, []) }
 
-pub fn Party.is_deserted(self) -> Bool { @members.is_empty() }
+pub fn Party.is_deserted(self) -> Bool { @members.all(member => member.client is none) }
 
 pub fn Party.join(edit self, client: ClientId, name: Str) {
+  if @game is not none { fail Refusal.table_busy }
   if @names().has(name) { fail Refusal.name_taken }
   if @members.size >= max_players { fail Refusal.table_full }
   @members.push(Member { name, client })
   @announce("{name} sits down. {@roll_call()}")
+  @announce(@start_hint())
 }
 
 pub fn Party.leave(edit self, client: ClientId) {
   seat = @seat_of(client)
   @announce("{@members[seat].name} leaves.")
-  _ = @members.remove(seat)
+  if @game is none {
+    _ = @members.remove(seat)
+  } else {
+    @members[seat].client = none
+    if not @is_deserted() { @end_finished_turns() }
+  }
 }
 
 pub fn Party.act(edit self, client: ClientId, action: Action) {
   seat = @seat_of(client)
   match action {
-    :look => @tell(seat, @roll_call())
+    :look => @tell(seat, @overview(seat))
     :say(message) => @announce("<{@members[seat].name}> {message}")
+    :start => @start()
+    :vote(side) => @vote(seat, side)
+    :move(move) => @move(seat, move)
+  }
+
+  @end_finished_turns()
+}
+
+fn Party.start(edit self) {
+  if @game is not none { fail Refusal.already_started }
+  if @members.size < min_players { fail Refusal.too_few_players }
+
+  // The first seat gets the oldest head, which shouldn't be a prize for connecting first.
+  @members = menu.shuffled(@members)
+  @begin(Game(@members.map(_ => menu.deal_tastes()), menu.deal_meals()))
+}
+
+fn Party.begin(edit self, take game: Game) {
+  @announce("The hydra wakes up hungry.")
+  for seat in game.seats() { @tell(seat, views.tastes(game, seat)) }
+  @game = game
+  @open_turn()
+}
+
+fn Party.vote(edit self, seat: Seat, side: Side) {
+  edit game = @game else fail Refusal.not_started
+  is_first_vote = game.awaited().has(seat)
+  game.vote(seat, side)
+  if is_first_vote { @announce(views.vote_cast(game, @names(), seat)) }
+  @tell(seat, "Your vote is {side.name}.")
+}
+
+fn Party.move(edit self, seat: Seat, move: Move) {
+  edit game = @game else fail Refusal.not_started
+  game.move(seat, move)
+  @report_move(seat, move)
+}
+
+fn Party.report_move(edit self, seat: Seat, move: Move) {
+  game = @game else panic("there's no game")
+  @announce(views.move_made(@members[seat].name, move))
+
+  // After the last move, the new day shows the board.
+  if move is not :pass and game.phase is :moving(_) { @announce(views.board(game, @names())) }
+  @open_turn()
+}
+
+// A turn is finished when nobody who's still here has anything left to do in it.
+fn Party.end_finished_turns(edit self) {
+  while @game is some(game) and game.awaited().all(seat => @members[seat].client is none) {
+    @end_turn()
   }
 }
 
-fn Party.seat_of(self, client: ClientId) -> Int {
+// Counts the votes that are in, or passes for the player whose move it is.
+fn Party.end_turn(edit self) {
+  edit game = @game else panic("there's no game")
+  match game.phase {
+    :voting(_) => @report_lunch(game.serve())
+    :moving(movers) => @move(movers[0], :pass) catch _ { panic("a mover may always pass") }
+    :over => panic("a finished game was kept")
+  }
+}
+
+fn Party.report_lunch(edit self, ballots: Ballots) {
+  game = @game else panic("there's no game")
+  for seat in game.seats() { @tell(seat, views.lunch(game, @names(), seat, ballots)) }
+  @open_turn()
+}
+
+fn Party.open_turn(edit self) {
+  game = @game else panic("there's no game")
+  names = @names()
+  match game.phase {
+    :voting(_) => {
+      @announce("\n{views.heading(game)}\n{views.board(game, names)}")
+      for seat in game.seats() { @tell(seat, views.prompt(game, names, seat)) }
+    }
+    :moving(movers) => {
+      for seat in game.seats() {
+        @tell(
+          seat,
+          if seat == movers[0] {
+            views.prompt(game, names, seat)
+          } else {
+            views.waiting_for(game, names)
+          },
+        )
+      }
+    }
+    :over => {
+      @announce("\n{views.bill(game, names)}")
+      @game = none
+      @members.retain(member => member.client is not none)
+      @announce(@start_hint())
+    }
+  }
+}
+
+fn Party.overview(self, seat: Seat) -> Text {
+  game = @game else return @roll_call()
+  views.overview(game, @names(), seat)
+}
+
+fn Party.roll_call(self) -> Text { "At the table: {@names().join(", ")}." }
+
+fn Party.start_hint(self) -> Text {
+  missing = min_players - @members.size
+  if missing <= 0 { return "Type start when everyone's here." }
+  "A game needs {missing.with_noun("more player", "more players")}."
+}
+
+fn Party.seat_of(self, client: ClientId) -> Seat {
   @members.find_where(member => member.client == client) else panic("the client sits elsewhere")
 }
 
 fn Party.names(self) -> List<Text> { @members.map(member => member.name) }
 
-fn Party.roll_call(self) -> Text { "At the table: {@names().join(", ")}." }
-
-fn Party.tell(edit self, seat: Int, text: Str) {
-  @mail.push(Letter { to: @members[seat].client, text })
+fn Party.tell(edit self, seat: Seat, text: Str) {
+  if @members[seat].client is some(to) { @mail.push(Letter { to, text }) }
 }
 
 fn Party.announce(edit self, text: Str) {

@@ -14,4 +14,10 @@ pub table Refusal | message: Str {
   not_your_head   | "That head isn't yours."
   not_your_move   | "It isn't your move. The losers of each vote move, one at a time."
   not_voting      | "There's no vote just now."
+  table_busy      | "That table is in the middle of a game. Try another: join NAME TABLE."
+  too_few_players | "A game needs at least three players."
+  not_started     | "The game hasn't started."
+  already_started | "The game has already started."
+  vote_usage      | "Type vote a or vote b."
+  move_usage      | "A move looks like one of these: sprout h2, graft h2 h5, graft h2 f1, pass."
 }

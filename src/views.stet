@@ -28,7 +28,13 @@ pub fn tastes(game: Game, viewer: Seat) -> Text {
   "Your secret tastes: {flavors.join(", ")}."
 }
 
-pub fn score(game: Game, viewer: Seat) -> Text { "Your score is {game.score(viewer)}." }
+fn score(game: Game, viewer: Seat) -> Text { "Your score is {game.score(viewer)}." }
+
+pub fn overview(game: Game, names: [Text], viewer: Seat) -> Text {
+  [board(game, names), tastes(game, viewer), score(game, viewer), prompt(game, names, viewer)].join(
+    "\n"
+  )
+}
 
 // What the game is waiting for, under the dishes that are at stake.
 pub fn prompt(game: Game, names: [Text], viewer: Seat) -> Text {
@@ -38,7 +44,7 @@ pub fn prompt(game: Game, names: [Text], viewer: Seat) -> Text {
       none => "Type vote a or vote b."
     }
     :moving(movers) if movers[0] == viewer => "Your move: sprout HEAD, graft HEAD PLACE, or pass."
-    :moving(movers) => "Waiting for {names[movers[0]]} to move."
+    :moving(_) => waiting_for(game, names)
     :over => panic("a finished game waits for nothing")
   }
 
@@ -62,7 +68,13 @@ fn dishes(game: Game, viewer: Seat) -> Text {
 }
 
 pub fn waiting_for(game: Game, names: [Text]) -> Text {
-  "Waiting for {list_names(game.awaited(), names)}."
+  verb = if game.phase is :moving(_) { "move" } else { "vote" }
+  "Waiting for {list_names(game.awaited(), names)} to {verb}."
+}
+
+pub fn vote_cast(game: Game, names: [Text], voter: Seat) -> Text {
+  news = "{names[voter]} has voted."
+  if game.awaited().is_empty() { news } else { "{news} {waiting_for(game, names)}" }
 }
 
 // The count for the meal that has just been served.
