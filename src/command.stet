@@ -16,7 +16,7 @@ pub type Command =
   | at_table(Action)
 
 // What a player can do once they're seated.
-pub type Action = look | say(Text) | start | vote(Side) | move(Move)
+pub type Action = look | say(Text) | start | vote(Side) | move(Move) | preview(Move)
 
 pub fn parse(line: [u8]) -> Command {
   text = (line.utf8() else fail Refusal.unreadable).replace("\t", " ").trim()
@@ -43,6 +43,7 @@ pub fn parse(line: [u8]) -> Command {
     ["vote", ..] => fail Refusal.vote_usage
     ["sprout" | "graft" | "pass", ..] =>
       :at_table(:move(parse_move(words) else fail Refusal.move_usage))
+    ["try", ..] => :at_table(:preview(parse_move(words[1..]) else fail Refusal.move_usage))
     else => fail Refusal.unknown_command
   }
 }

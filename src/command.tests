@@ -19,6 +19,8 @@ expect parse(
   each("sprout", "sprout 2", "graft f2 f1", "graft h1", "sprout h99999999999999999999")
 ) fails :move_usage
 
+expect parse("try graft h2 f1") == :at_table(:preview(:graft(2, :fork(1))))
+expect parse("try") fails :move_usage
 expect parse("dance") fails :unknown_command
 
 test "any line is read or refused" (line: List<u8>) {

@@ -12,6 +12,7 @@ pub const commands = """
   graft h2 h5        after losing: move your head h2 onto the neck of h5
   graft h2 f3        after losing: move your head h2 to the fork f3
   pass               after losing: leave the hydra as it is
+  try MOVE           see in private what a move would do to everyone's power
   look               see the hydra, everyone's power, and your tastes and score
   say MESSAGE        talk to the table
   rules              learn the game

@@ -176,3 +176,16 @@ test "a table that everyone has left is free again" with scenarios {
     expect send("dee", "join dee").contains("At the table: dee.")
   })
 }
+
+test "a move can be tried in private, and changes nothing" with scenarios {
+  with_server(() => {
+    start_game()
+    eldest = trio.first_where(name => send(name, "look").contains("h1 {name}")) else panic("no h1")
+    before = send(eldest, "look")
+    reply = send(eldest, "try graft h1 h2")
+    expect reply.starts_with("That move would give:\nf1\n|- f2\n") and reply.contains("{eldest} 8,")
+    expect send(eldest, "try sprout h2") == "! That head isn't yours.\n"
+    expect send(eldest, "look") == before
+    for name in trio { expect receive(name) == "" }
+  })
+}

@@ -52,6 +52,8 @@ pub fn Party.act(edit self, client: ClientId, action: Action) {
     :start => @start()
     :vote(side) => @vote(seat, side)
     :move(move) => @move(seat, move)
+    :preview(move) =>
+      @tell(seat, views.preview(@game else fail Refusal.not_started, @names(), seat, move))
   }
 
   @end_finished_turns()

@@ -2,9 +2,10 @@
 import unicode
 import ./drawing
 import ./game { Game }
+import ./hydra { Hydra }
 import ./menu { days }
-import ./move { Move }
-import ./power { combination_count }
+import ./move { Move, after_move }
+import ./power { combination_count, power_of }
 import ./seats { Seat }
 import ./voting { Ballots, Side }
 
@@ -12,13 +13,17 @@ pub fn heading(game: Game) -> Text {
   "== {days[game.served.size]}, lunch {game.served.size + 1} of {game.meals.size} =="
 }
 
-pub fn board(game: Game, names: [Text]) -> Text {
-  powers = game.seats().map(seat => "{names[seat]} {game.power(seat)}")
-  "{drawing.hydra(game.hydra.neck, names)}\n{power_line(game, powers)}"
+pub fn board(game: Game, names: [Text]) -> Text { board_with(game.hydra, game, names) }
+
+// The board as it would be after a move, which the viewer can ask for at any time.
+pub fn preview(game: Game, names: [Text], viewer: Seat, move: Move) -> Text {
+  "That move would give:\n{board_with(after_move(game.hydra, viewer, move), game, names)}"
 }
 
-fn power_line(game: Game, powers: [Text]) -> Text {
-  "Power, out of {combination_count(game.players)} combinations: {powers.join(", ")}."
+fn board_with(hydra: Hydra, game: Game, names: [Text]) -> Text {
+  picture = drawing.hydra(hydra.neck, names)
+  powers = game.seats().map(seat => "{names[seat]} {power_of(hydra.neck, game.players, seat)}")
+  "{picture}\nPower, out of {combination_count(game.players)} combinations: {powers.join(", ")}."
 }
 
 pub fn tastes(game: Game, viewer: Seat) -> Text {
