@@ -22,6 +22,7 @@ type Client { outbox: Outbox = Outbox {}, table_name: Text? = none }
 // A party only lasts while one of its players is connected, so the listener's limit on connections
 // bounds both tables.
 pub type Hall {
+  turn_time: Duration,
   clients: Table<ClientId, Client> = Table(),
   parties: Table<Text, Party> = Table(),
   connections_made: Int = 0,
@@ -32,7 +33,9 @@ fn Hall.visit_tables(edit self, edit visitor: Visitor) {
   @parties.visit(edit visitor)
 }
 
-pub fn new() -> SharedState<Hall> { shared_state.new(Hall {}, Hall.visit_tables) }
+pub fn new(turn_time: Duration) -> SharedState<Hall> {
+  shared_state.new(Hall { turn_time }, Hall.visit_tables)
+}
 
 pub fn Hall.connect(edit self, edit tx: Tx) -> ClientId {
   @connections_made += 1
@@ -76,7 +79,7 @@ fn Hall.table_of(self, client: ClientId) -> Text {
 
 fn Hall.join(edit self, edit tx: Tx, client: ClientId, name: Str, table_name: Str) {
   if @is_seated(client) { fail Refusal.already_seated }
-  @parties.get_or_insert(table_name, Party()).join(client, name)
+  @parties.get_or_insert(table_name, Party(@turn_time)).join(client, name)
   @clients.at_to_edit(client).table_name = table_name
   @deliver_mail(edit tx, table_name)
 }
@@ -86,6 +89,18 @@ fn Hall.leave(edit self, edit tx: Tx, client: ClientId, table_name: Str) {
   @clients.at_to_edit(client).table_name = none
   @deliver_mail(edit tx, table_name)
   if @parties.at(table_name).is_deserted() { @parties.remove(table_name) }
+}
+
+pub fn Hall.overdue_tables(self, now: MonotonicTime) -> List<Text> {
+  @parties.keys_where((_, party) => party.is_overdue(now))
+}
+
+// Does nothing if the table has moved on since it was found to be overdue.
+pub fn Hall.call_time(edit self, edit tx: Tx, table_name: Str) {
+  edit party = @parties.get_to_edit(table_name) else return
+  if not party.is_overdue(Clock.monotonic()) { return }
+  party.call_time()
+  @deliver_mail(edit tx, table_name)
 }
 
 fn Hall.deliver_mail(edit self, edit tx: Tx, table_name: Str) {

@@ -189,3 +189,29 @@ test "a move can be tried in private, and changes nothing" with scenarios {
     for name in trio { expect receive(name) == "" }
   })
 }
+
+test "each vote and each move has two minutes" with scenarios {
+  with_server(() => {
+    start_game()
+    _ = send("ann", "vote b")
+    wait(115s)
+    expect receive("ann") == ""
+    wait(6s)
+    count = receive("ann")
+    expect count.starts_with("Time's up.\n-- The count --") and count.contains("(2 for a, 1 for b)")
+
+    wait(110s)
+    expect receive("ann") == ""
+    wait(10s)
+    expect receive("ann").starts_with("Time's up.\nann passes.\n\n== Tuesday")
+  })
+}
+
+test "a game that nobody plays runs out, and then its clock stops" with scenarios {
+  with_server(() => {
+    start_game()
+    wait(20m)
+    week = receive("ann")
+    expect week.count("Time's up.") == 7 and week.ends_with("Type start when everyone's here.\n")
+  })
+}

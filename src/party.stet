@@ -16,9 +16,15 @@ pub data Letter { to: ClientId, text: Text }
 type Member { name: Text, client: ClientId? }
 
 // A game is put away as soon as it's over.
-pub type Party { members: List<Member> = [], game: Game? = none, mail: List<Letter> = [] }
+pub type Party {
+  turn_time: Duration,
+  members: List<Member> = [],
+  game: Game? = none,
+  turn_began: MonotonicTime? = none,
+  mail: List<Letter> = [],
+}
 
-pub fn Party.new() -> Party { Party {} }
+pub fn Party.new(turn_time: Duration) -> Party { Party { turn_time } }
 
 pub fn Party.take_mail(edit self) -> List<Letter> { replace(edit @mail, []) }
 
@@ -59,6 +65,17 @@ pub fn Party.act(edit self, client: ClientId, action: Action) {
   @end_finished_turns()
 }
 
+pub fn Party.is_overdue(self, now: MonotonicTime) -> Bool {
+  @turn_began is some(began) and now - began >= @turn_time
+}
+
+// Ends a turn that has taken too long.
+pub fn Party.call_time(edit self) {
+  @announce("Time's up.")
+  @end_turn()
+  @end_finished_turns()
+}
+
 fn Party.start(edit self) {
   if @game is not none { fail Refusal.already_started }
   if @members.size < min_players { fail Refusal.too_few_players }
@@ -69,7 +86,7 @@ fn Party.start(edit self) {
 }
 
 fn Party.begin(edit self, take game: Game) {
-  @announce("The hydra wakes up hungry.")
+  @announce("The hydra wakes up hungry. You have {@turn_time} for each vote or move.")
   for seat in game.seats() { @tell(seat, views.tastes(game, seat)) }
   @game = game
   @open_turn()
@@ -124,6 +141,7 @@ fn Party.report_lunch(edit self, ballots: Ballots) {
 fn Party.open_turn(edit self) {
   game = @game else panic("there's no game")
   names = @names()
+  @turn_began = if game.phase is :over { none } else { Clock.monotonic() }
   match game.phase {
     :voting(_) => {
       @announce("\n{views.heading(game)}\n{views.board(game, names)}")

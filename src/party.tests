@@ -3,7 +3,7 @@ import ./seats { PlayerCount }
 
 // Each player's client has the number of their seat. Only the first player's tastes vary.
 fn party_with(players: PlayerCount, first_tastes: [Flavor]) -> Party {
-  var party = Party()
+  var party = Party(2m)
   for seat in 0..players { party.join(ClientId(seat), "p{seat}") }
   var tastes = List.filled(players, Tastes { worst_first: copy Flavor.all[..] })
   tastes[0] = Tastes { worst_first: first_tastes }
@@ -23,6 +23,7 @@ type Step =
   | graft(host: Seat, is_fork: Bool)
   | look(Seat)
   | leave(Seat)
+  | time_up
 
 fn Party.attempt(edit self, seat: Seat, action: Action) {
   client = @members.get(seat)?.client else return
@@ -43,6 +44,7 @@ fn Party.step(edit self, step: Step) {
     )
     :look(seat) => @attempt(seat, :look)
     :leave(seat) => @leave(@members.get(seat)?.client else return)
+    :time_up => @call_time()
   }
 }
 
