@@ -28,4 +28,5 @@ SPEC.md leaves these open. Each is followed by what the program does today.
 - Players with the same top score share the win.
 - The heads of a player who doesn't vote go for dish a, and that player gets no move.
 - A game doesn't wait for a player who has left. Their heads stay on, and still score. A table closes, with its game, once all its players have left.
-- A refused command gets a line that begins with `!`, and the connection stays open. A line of over 1,024 bytes ends it, and so do 64 KB of unsent output, and five minutes' silence when unseated or in the middle of a line.
+- Rejoining closes any other connection that has the seat. A wrong token ends the connection.
+- Any other refused command gets a line that begins with `!`, and the connection stays open. A line of over 1,024 bytes ends it, and so do 64 KB of unsent output, and five minutes' silence when unseated or in the middle of a line.

@@ -11,6 +11,7 @@ pub type Command =
   | help
   | rules
   | join(name: Text, table_name: Text)
+  | rejoin(table_name: Text, token: Text)
   | leave
   | quit
   | at_table(Action)
@@ -33,6 +34,8 @@ pub fn parse(line: [u8]) -> Command {
     ["join", name] => :join(parse_name(name), default_table)
     ["join", name, table_name] => :join(parse_name(name), parse_name(table_name))
     ["join", ..] => fail Refusal.join_usage
+    ["rejoin", table_name, token] => :rejoin(table_name, token)
+    ["rejoin", ..] => fail Refusal.rejoin_usage
     ["leave"] => :leave
     ["quit"] => :quit
     ["look"] => :at_table(:look)

@@ -1,5 +1,6 @@
 // The state that all connections share: who sits at which table, and what each has yet to be sent.
 // A change runs on a draft, so a command that's refused or panics leaves everything as it was.
+import codec
 import shared_state { SharedState, Table, Tx, Visitor }
 import tasks
 import ./command { Command }
@@ -58,11 +59,9 @@ pub fn Hall.run(edit self, edit tx: Tx, client: ClientId, command: Command) {
     :help => @tell(edit tx, client, help.commands)
     :rules => @tell(edit tx, client, help.rules)
     :join(name, table_name) => @join(edit tx, client, name, table_name)
+    :rejoin(table_name, token) => @rejoin(edit tx, client, table_name, token)
     :leave => @leave(edit tx, client, @table_of(client))
-    :quit => {
-      @tell(edit tx, client, "Goodbye.")
-      @clients.at_to_edit(client).outbox.is_last = true
-    }
+    :quit => @dismiss(edit tx, client, "Goodbye.")
     :at_table(action) => {
       table_name = @table_of(client)
       @parties.at_to_edit(table_name).act(client, action)
@@ -79,7 +78,21 @@ fn Hall.table_of(self, client: ClientId) -> Text {
 
 fn Hall.join(edit self, edit tx: Tx, client: ClientId, name: Str, table_name: Str) {
   if @is_seated(client) { fail Refusal.already_seated }
-  @parties.get_or_insert(table_name, Party(@turn_time)).join(client, name)
+  token = codec.hex(Random.bytes(16))
+  @parties.get_or_insert(table_name, Party(@turn_time)).join(client, name, token)
+  @tell(edit tx, client, "If you're cut off in a game, type: rejoin {table_name} {token}")
+  @clients.at_to_edit(client).table_name = table_name
+  @deliver_mail(edit tx, table_name)
+}
+
+fn Hall.rejoin(edit self, edit tx: Tx, client: ClientId, table_name: Str, token: Str) {
+  if @is_seated(client) { fail Refusal.already_seated }
+  edit party = @parties.get_to_edit(table_name) else fail Refusal.bad_token
+  if party.rejoin(client, token) is some(displaced) {
+    @clients.at_to_edit(displaced).table_name = none
+    @dismiss(edit tx, displaced, "! You've rejoined from another connection.")
+  }
+
   @clients.at_to_edit(client).table_name = table_name
   @deliver_mail(edit tx, table_name)
 }
@@ -108,7 +121,17 @@ fn Hall.deliver_mail(edit self, edit tx: Tx, table_name: Str) {
   for letter in mail { @tell(edit tx, letter.to, letter.text) }
 }
 
-pub fn Hall.tell(edit self, edit tx: Tx, client: ClientId, text: Str) {
+pub fn Hall.refuse(edit self, edit tx: Tx, client: ClientId, refusal: Refusal) {
+  text = "! {refusal.message}"
+  if refusal == :bad_token { @dismiss(edit tx, client, text) } else { @tell(edit tx, client, text) }
+}
+
+fn Hall.dismiss(edit self, edit tx: Tx, client: ClientId, farewell: Str) {
+  @tell(edit tx, client, farewell)
+  @clients.at_to_edit(client).outbox.is_last = true
+}
+
+fn Hall.tell(edit self, edit tx: Tx, client: ClientId, text: Str) {
   edit outbox = @clients.at_to_edit(client).outbox
   if outbox.is_last { return }
   outbox.is_last = outbox.text.size + text.size > max_outbox_size

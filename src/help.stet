@@ -5,19 +5,20 @@ pub const welcome = """
   """
 
 pub const commands = """
-  join NAME [TABLE]  sit down at a table, which is "lunch" unless you name another
-  start              begin a game, with three to seven players
-  vote a, vote b     choose a dish (you can change your mind until the count)
-  sprout h2          after losing: split your head h2 in two
-  graft h2 h5        after losing: move your head h2 onto the neck of h5
-  graft h2 f3        after losing: move your head h2 to the fork f3
-  pass               after losing: leave the hydra as it is
-  try MOVE           see in private what a move would do to everyone's power
-  look               see the hydra, everyone's power, and your tastes and score
-  say MESSAGE        talk to the table
-  rules              learn the game
-  leave              get up from the table
-  quit               disconnect
+  join NAME [TABLE]   sit down at a table, which is "lunch" unless you name another
+  start               begin a game, with three to seven players
+  vote a, vote b      choose a dish (you can change your mind until the count)
+  sprout h2           after losing: split your head h2 in two
+  graft h2 h5         after losing: move your head h2 onto the neck of h5
+  graft h2 f3         after losing: move your head h2 to the fork f3
+  pass                after losing: leave the hydra as it is
+  try MOVE            see in private what a move would do to everyone's power
+  look                see the hydra, everyone's power, and your tastes and score
+  say MESSAGE         talk to the table
+  rules               learn the game
+  leave               get up from the table
+  rejoin TABLE TOKEN  take your seat back, during a game
+  quit                disconnect
   """
 
 pub const rules = """

@@ -215,3 +215,52 @@ test "a game that nobody plays runs out, and then its clock stops" with scenario
     expect week.count("Time's up.") == 7 and week.ends_with("Type start when everyone's here.\n")
   })
 }
+
+// Starts a game, and returns the command that takes ann's seat back.
+fn start_game_with_token() -> Text {
+  seat(["bob", "cy"])
+  offer = send("ann", "join ann").cut_text("type: ").1 else panic("no token was given")
+  rejoin = offer.lines()[0]
+  expect not send("bob", "start").contains(rejoin.last_bytes(32))
+  for name in trio { _ = receive(name) }
+  rejoin
+}
+
+test "a player who was cut off gets their seat back, with their tastes and vote" with scenarios {
+  with_server(() => {
+    rejoin = start_game_with_token()
+    _ = send("ann", "vote b")
+    before = send("ann", "look")
+    close("ann")
+    expect send("ann", rejoin).ends_with("ann is back.\n{before}")
+  })
+}
+
+test "a token takes the seat from a connection that still looks open" with scenarios {
+  with_server(() => {
+    _ = send("phone", start_game_with_token())
+    reply = write_bytes("ann", "", 1s)
+    expect reply.bytes() == "! You've rejoined from another connection.\n" and reply.is_closed()
+    expect receive("bob") == "ann is back.\n"
+    expect send("phone", "vote a").starts_with("ann has voted.")
+  })
+}
+
+test "of connections that rejoin at once, one keeps the seat" with scenarios {
+  with_server(() => {
+    rejoin = start_game_with_token()
+    replies = simulate(only: [], () => tasks.map_index(3, i => send("phone{i}", rejoin)))
+    expect replies.count(reply => reply.contains("from another connection")) == 2
+    expect receive("bob") == "ann is back.\n".repeat(3)
+  })
+}
+
+test "a wrong token gets no seat, and ends the connection" with scenarios {
+  table_name = each("lunch", "nowhere")
+  with_server(() => {
+    start_game()
+    close("ann")
+    reply = write_bytes("thief", "rejoin {table_name} {"0".repeat(32)}\n", 1s)
+    expect reply.bytes().ends_with("is kept for that token.\n") and reply.is_closed()
+  })
+}

@@ -1,5 +1,6 @@
 // The players at one table. A party does no input or output: it leaves mail for the hall to
 // deliver.
+import sha256
 import ./command { Action }
 import ./game { Game }
 import ./menu
@@ -12,8 +13,9 @@ import ./voting { Ballots, Side }
 pub type ClientId = distinct Int
 pub data Letter { to: ClientId, text: Text }
 
-// A member who leaves during a game keeps their seat until it ends, but has no client.
-type Member { name: Text, client: ClientId? }
+// A member who leaves during a game keeps their seat until it ends, but has no client. Whoever has
+// their token may take the seat.
+type Member { name: Text, token: Text, client: ClientId? }
 
 // A game is put away as soon as it's over.
 pub type Party {
@@ -30,13 +32,23 @@ pub fn Party.take_mail(edit self) -> List<Letter> { replace(edit @mail, []) }
 
 pub fn Party.is_deserted(self) -> Bool { @members.all(member => member.client is none) }
 
-pub fn Party.join(edit self, client: ClientId, name: Str) {
+pub fn Party.join(edit self, client: ClientId, name: Str, token: Str) {
   if @game is not none { fail Refusal.table_busy }
   if @names().has(name) { fail Refusal.name_taken }
   if @members.size >= max_players { fail Refusal.table_full }
-  @members.push(Member { name, client })
+  @members.push(Member { name, token, client })
   @announce("{name} sits down. {@roll_call()}")
   @announce(@start_hint())
+}
+
+// Returns the client that loses the seat, since a dead connection may still look open.
+pub fn Party.rejoin(edit self, client: ClientId, token: Str) -> ClientId? {
+  seat = @members.find_where(member => sha256.constant_time_eq(member.token, token))
+    else fail Refusal.bad_token
+  displaced = replace(edit @members[seat].client, client)
+  @announce("{@members[seat].name} is back.")
+  @tell(seat, @overview(seat))
+  displaced
 }
 
 pub fn Party.leave(edit self, client: ClientId) {

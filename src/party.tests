@@ -4,7 +4,7 @@ import ./seats { PlayerCount }
 // Each player's client has the number of their seat. Only the first player's tastes vary.
 fn party_with(players: PlayerCount, first_tastes: [Flavor]) -> Party {
   var party = Party(2m)
-  for seat in 0..players { party.join(ClientId(seat), "p{seat}") }
+  for seat in 0..players { party.join(ClientId(seat), "p{seat}", "token{seat}") }
   var tastes = List.filled(players, Tastes { worst_first: copy Flavor.all[..] })
   tastes[0] = Tastes { worst_first: first_tastes }
   party.begin(Game(tastes, List.filled_by(7, day => Meal {

@@ -20,4 +20,6 @@ pub table Refusal | message: Str {
   already_started | "The game has already started."
   vote_usage      | "Type vote a or vote b."
   move_usage      | "A move looks like one of these: sprout h2, graft h2 h5, graft h2 f1, pass."
+  rejoin_usage    | "Type rejoin TABLE TOKEN, as you were shown when you sat down."
+  bad_token       | "No seat at that table is kept for that token."
 }

@@ -59,7 +59,7 @@ fn run_line(client: ClientId, line: [u8]) {
     SharedHall,
     (hall, tx) => hall.run(edit tx, client, command.parse(line)),
   ) catch refusal {
-    shared_state.change(SharedHall, (hall, tx) => hall.tell(edit tx, client, "! {refusal.message}"))
+    shared_state.change(SharedHall, (hall, tx) => hall.refuse(edit tx, client, refusal))
   }
 }
 
