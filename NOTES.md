@@ -30,3 +30,4 @@ SPEC.md leaves these open. Each is followed by what the program does today.
 - A game doesn't wait for a player who has left. Their heads stay on, and still score. A table closes, with its game, once all its players have left.
 - Rejoining closes any other connection that has the seat. A wrong token ends the connection.
 - Any other refused command gets a line that begins with `!`, and the connection stays open. A line of over 1,024 bytes ends it, and so do 64 KB of unsent output, and five minutes' silence when unseated or in the middle of a line.
+- After a burst of 30 lines, a connection is slowed to ten a second.

@@ -1,6 +1,6 @@
 // These tests run the real main on a simulated network and clock.
 import tasks
-import server/scenarios { checkpoint, close, send_sigterm, wait, write_bytes }
+import server/scenarios { checkpoint, close, send_sigterm, wait, write_bytes, write_bytes_until }
 
 fn with_server(scenario: fn()) {
   scenarios.run(main, settings: ["--listen", "127.0.0.1:8090"], scenario)
@@ -262,5 +262,30 @@ test "a wrong token gets no seat, and ends the connection" with scenarios {
     close("ann")
     reply = write_bytes("thief", "rejoin {table_name} {"0".repeat(32)}\n", 1s)
     expect reply.bytes().ends_with("is kept for that token.\n") and reply.is_closed()
+  })
+}
+
+test "a flood of talk is slowed, and none of it is lost" with scenarios {
+  with_server(() => {
+    seat(["ann", "bob"])
+    since = checkpoint()
+    echo = write_bytes_until(
+      "ann",
+      "say hi\n".repeat(80),
+      10s,
+      reply => reply.bytes() == "<ann> hi\n".repeat(80),
+    )
+    expect not echo.is_closed() and 4900 <= checkpoint().at - since.at < 6000
+    expect receive("bob") == "<ann> hi\n".repeat(80)
+  })
+}
+
+test "a player who stops reading is dropped, and delays nobody" with scenarios {
+  with_server(() => {
+    seat(["ann", "bob"])
+    speech = "x".repeat(1000)
+    for _ in 0..200 { expect send("ann", "say {speech}") == "<ann> {speech}\n" }
+    expect receive("bob").ends_with("! You fell too far behind.\n")
+    expect receive("ann") == "bob leaves.\n"
   })
 }

@@ -1,5 +1,6 @@
 // Handles one connection: it runs each line as a command, and sends whatever is in its outbox.
 import net
+import rate_limit
 import shared_state
 import tasks
 import server/listener
@@ -11,6 +12,9 @@ const max_line_size = 1024
 
 // How long a client may stay silent before sitting down, or in the middle of a line.
 const patience = 5m
+
+// Faster lines are slowed down, so that one player's chatter can't overflow the others' outboxes.
+const pace = rate_limit.BucketLimit { n: 10, per: 1s, burst: 30 }
 
 pub const options: listener.Options = listener.Options {
   idle_timeout: patience,
@@ -30,13 +34,24 @@ fn disconnect(client: ClientId) {
 
 pub fn handle_connection(edit connection: listener.Connection) {
   visit = Visit { client: shared_state.change(SharedHall, (hall, tx) => hall.connect(edit tx)) }
+  var allowance = rate_limit.Bucket.full(pace, Clock.monotonic())
   loop {
     outbox = shared_state.change(SharedHall, (hall, _) => hall.take_outbox(visit.client))
     connection.send(outbox.text)
     if outbox.is_last { return }
 
     line = next_line(edit connection, visit.client) else continue
+    keep_pace(edit connection, edit allowance)
     run_line(visit.client, line)
+  }
+}
+
+fn keep_pace(edit connection: listener.Connection, edit allowance: rate_limit.Bucket) {
+  while allowance.try_take(pace, Clock.monotonic()) is :wait(delay) {
+    connection.flush()
+    if listener.is_draining() or tasks.sleep(delay) is not :woke {
+      fail listener.EndReason.draining
+    }
   }
 }
 
