@@ -1,8 +1,75 @@
-// Checks the built server on real sockets. PROGRAM is its path, and PORT is a free port.
+// Plays seven-player games on real sockets, at many tables at once. PROGRAM is the built server's
+// path, and PORT is a free port.
 import exec
 import net
 import settings
+import tasks
 import unix
+
+const table_count = 20
+
+type Player { socket: net.Conn, head: Int = 0, unread: Text = "" }
+
+fn Player.send(self, line: Str) { @socket.add("{line}\n".bytes) }
+
+// Reads past the next `marker`, and returns what came before it.
+fn Player.read_past(edit self, marker: Str) -> Text {
+  loop {
+    if @unread.contains("\n! ") { panic("a command was refused") }
+    if @unread.find_bytes(marker) is some(at) {
+      before: Text = @unread[..at]
+      @unread = @unread[at + marker.size..]
+      return before
+    }
+
+    @unread.add((@socket.next() else panic("the server hung up")).utf8_lossy())
+  }
+}
+
+// Returns the players in the order of their heads.
+fn start_game(port: net.Port, table_name: Str) -> List<Player> {
+  var players = List<Player>()
+  for number in 0..7 {
+    var player = Player { socket: net.connect("127.0.0.1", port) }
+    player.send("join p{number} {table_name}")
+    _ = player.read_past("sits down.")
+    players.push(player)
+  }
+
+  players[0].send("start")
+  board = players[0].read_past("Power")
+  for number in 0..7 {
+    for head in 1..=7 {
+      if board.contains("h{head} p{number}") { players[number].head = head }
+    }
+  }
+
+  players.sort_by(player => player.head)
+  players
+}
+
+// The owner of h1 gets all the power by Wednesday. After that, the other six lose and sprout daily.
+fn play_week(port: net.Port, table_name: Str) {
+  var players = start_game(port, table_name)
+  for day, winners in [4, 2, 1, 1, 1, 1, 1] {
+    for edit player in players {
+      _ = player.read_past("Type vote a or vote b.")
+      player.send(if player.head <= winners { "vote a" } else { "vote b" })
+    }
+
+    if day == 6 { break }
+    tasks.each(edit players[winners..], (_, player) => {
+      _ = player.read_past("Your move:")
+      player.send(if day < 2 { "graft h{player.head} h2" } else { "sprout h{player.head}" })
+    })
+  }
+
+  for edit player in players {
+    last_count = player.read_past("== The bill ==")
+    if last_count.count("- h") != 7 + 4 * 6 { panic("the hydra has the wrong number of heads") }
+    _ = player.read_past("Best fed: ")
+  }
+}
 
 fn main() {
   program = Env.get("PROGRAM") else panic("PROGRAM isn't set")
@@ -12,8 +79,7 @@ fn main() {
     else panic("the server didn't start")
   if Exec.stream(server, :output)?.next() is none { panic("the server didn't start") }
 
-  client = net.connect("127.0.0.1", port)
-  if not (client.next() else []).starts_with("THE HYDRA") { panic("there was no welcome") }
+  _ = tasks.map_index(table_count, number => play_week(port, "table{number}"))
 
   // On Windows, :term is a kill.
   stopped = exec.stop(server, :term, 10s)
