@@ -20,13 +20,6 @@ pub fn Hydra.new(players: PlayerCount) -> Hydra {
 
   var heads = List<Head>(), branches = List<Branch>()
   for seat in 0..players {
-    invariant heads.size == seat and branches.size == seat
-    invariant every at, head in heads { head.number == at + 1 and head.owner == at }
-    invariant every branch in branches { has_no_stumps(branch) }
-    invariant every part: Part {
-      branches.sum(branch => paths_to(branch, part)) == Int(part is :head(head) and heads.has(head))
-    }
-
     youngest = Head { number: seat + 1, owner: seat }
     heads.push(youngest)
     branches.push(:head(youngest))

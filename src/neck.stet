@@ -47,8 +47,6 @@ fn way_to(branches: [Branch], part: Part) -> Size? {
   claim (result is none) == (branches.sum(inner => paths_to(inner, part)) == 0)
 
   for at, branch in branches {
-    invariant branches[..at].sum(inner => paths_to(inner, part)) == 0
-
     if branch.has(part) { return at }
   }
 

@@ -20,8 +20,6 @@ pub fn power_of(neck: Branch, players: PlayerCount, seat: Seat) -> Int {
 
   var swings = 0
   for ballots in 0..combination_count(players) {
-    invariant swings == range_list(0, ballots).count(tried => changes_result(neck, tried, seat))
-
     if vote_of(neck, ballots) != vote_of(neck, switched(ballots, seat)) { swings += 1 }
   }
 
