@@ -28,6 +28,8 @@ fn rows_for(
       var rows: List<List<Text>> = [["{joint}{label(branch)}", vote]]
       for at, inner in branches.sorted_by(each => oldest_head(each)) {
         (corner, line) = if at == branches.size - 1 { ("`- ", "   ") } else { ("|- ", "|  ") }
+
+        // allow(may-not-terminate): sorting only reorders this fork's own branches.
         rows.append(rows_for(inner, names, ballots, "{indent}{corner}", "{indent}{line}"))
       }
 

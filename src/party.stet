@@ -160,15 +160,9 @@ fn Party.open_turn(edit self) {
       for seat in game.seats() { @tell(seat, views.prompt(game, names, seat)) }
     }
     :moving(movers) => {
+      @tell(movers[0], views.prompt(game, names, movers[0]))
       for seat in game.seats() {
-        @tell(
-          seat,
-          if seat == movers[0] {
-            views.prompt(game, names, seat)
-          } else {
-            views.waiting_for(game, names)
-          },
-        )
+        if seat != movers[0] { @tell(seat, views.waiting_for(game, names)) }
       }
     }
     :over => {

@@ -85,10 +85,11 @@ pub fn vote_cast(game: Game, names: [Text], voter: Seat) -> Text {
 // The count for the meal that has just been served.
 pub fn lunch(game: Game, names: [Text], viewer: Seat, ballots: Ballots) -> Text {
   dish = game.served.last() else panic("nothing has been served")
+  points = game.tastes[viewer].points(dish)
   var lines: List<Text> = [
     "-- The count --",
     drawing.count(game.hydra.neck, names, ballots),
-    "The hydra eats the {dish.title}, worth {game.tastes[viewer].points(dish)} to you. {score(game, viewer)}",
+    "The hydra eats the {dish.title}, worth {points} to you. {score(game, viewer)}",
   ]
   if game.phase is :moving(movers) { lines.push("Losers to move: {list_names(movers, names)}.") }
   lines.join("\n")

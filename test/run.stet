@@ -18,7 +18,7 @@ fn Player.read_past(edit self, marker: Str) -> Text {
     if @unread.contains("\n! ") { panic("a command was refused") }
     if @unread.find_bytes(marker) is some(at) {
       before: Text = @unread[..at]
-      @unread = @unread[at + marker.size..]
+      @unread = copy @unread[at + marker.size..]
       return before
     }
 
