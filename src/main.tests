@@ -265,6 +265,14 @@ test "a wrong token gets no seat, and ends the connection" with scenarios {
   })
 }
 
+test "a token is no good once its table has closed" with scenarios {
+  with_server(() => {
+    rejoin = start_game_with_token()
+    for name in trio { _ = send(name, "leave") }
+    expect send("ann", rejoin).ends_with("is kept for that token.\n")
+  })
+}
+
 test "a flood of talk is slowed, and none of it is lost" with scenarios {
   with_server(() => {
     seat(["ann", "bob"])

@@ -1,12 +1,12 @@
 import ./menu { Dish, Flavor, Meal, Tastes }
 import ./seats { PlayerCount }
 
-// Each player's client has the number of their seat. Only the first player's tastes vary.
-fn party_with(players: PlayerCount, first_tastes: [Flavor]) -> Party {
+// Each player's client has the number of their seat. All but `odd_one` have the same tastes.
+fn party_with(players: PlayerCount, odd_one: Seat = 0, odd_tastes: [Flavor] = Flavor.all) -> Party {
   var party = Party(2m)
   for seat in 0..players { party.join(ClientId(seat), "p{seat}", "token{seat}") }
   var tastes = List.filled(players, Tastes { worst_first: copy Flavor.all[..] })
-  tastes[0] = Tastes { worst_first: first_tastes }
+  tastes[odd_one] = Tastes { worst_first: odd_tastes }
   party.begin(Game(tastes, List.filled_by(7, day => Meal {
     a: Dish.all[day],
     b: Dish.all[14 - day],
@@ -22,12 +22,31 @@ type Step =
   | sprout
   | graft(host: Seat, is_fork: Bool)
   | look(Seat)
+  | pry(Seat)
   | leave(Seat)
+  | rejoin(Seat)
   | time_up
 
 fn Party.attempt(edit self, seat: Seat, action: Action) {
   client = @members.get(seat)?.client else return
   @act(client, action) catch refusal { @tell(seat, refusal.message) }
+}
+
+// Sends every kind of command that leaves the game as it is, including some that are refused.
+fn Party.pry(edit self, seat: Seat) {
+  (own, other) = (seat + 1, (seat + 1) % @members.size + 1)
+  actions: List<Action> = [
+    :look,
+    :say("Well?"),
+    :start,
+    :preview(:pass),
+    :preview(:sprout(own)),
+    :preview(:sprout(other)),
+    :preview(:graft(own, :head(other))),
+    :preview(:graft(own, :fork(2))),
+    :move(:sprout(other)),
+  ]
+  for action in actions { @attempt(seat, action) }
 }
 
 fn Party.step(edit self, step: Step) {
@@ -43,44 +62,117 @@ fn Party.step(edit self, step: Step) {
       :move(:graft(mover + 1, if is_fork { :fork(host + 1) } else { :head(host + 1) })),
     )
     :look(seat) => @attempt(seat, :look)
+    :pry(seat) => @pry(seat)
     :leave(seat) => @leave(@members.get(seat)?.client else return)
+    // The hall closes a table as soon as it's deserted, so nobody can come back to one.
+    :rejoin(seat) => if seat < @members.size and not @is_deserted() {
+      _ = @rejoin(ClientId(seat), "token{seat}")
+    }
     :time_up => @call_time()
   }
 }
 
-fn Party.mail_to_others(edit self) -> List<Letter> {
-  @take_mail().filter(letter => letter.to != ClientId(0))
+// The same table in two worlds, which differ only in a secret of `keeper`'s. Nobody else may be
+// able to tell them apart until a letter has `reveal_mark` in it.
+type Twins { one: Party, other: Party, keeper: Seat, reveal_mark: Text, is_out: Bool = false }
+
+fn Twins.step(edit self, step: Step) { @step_apart(step, step) }
+
+fn Twins.step_apart(edit self, step: Step, other_step: Step) {
+  if @is_out { return }
+  @one.step(step)
+  @other.step(other_step)
+  (mail, other_mail) = (@one.take_mail(), @other.take_mail())
+  expect @seen_by_others(mail) == @seen_by_others(other_mail)
+  @is_out = mail.any(letter => letter.text.contains(@reveal_mark))
 }
+
+fn Twins.seen_by_others(self, mail: [Letter]) -> List<Letter> {
+  end = mail.find_where(letter => letter.text.contains(@reveal_mark)) else mail.size
+  mail[..end].filter(letter => letter.to != ClientId(@keeper))
+}
+
+fn twins_in_taste(players: PlayerCount, keeper: Seat) -> Twins {
+  Twins {
+    one: party_with(players),
+    other: party_with(players, keeper, Flavor.all.reversed()),
+    keeper,
+    reveal_mark: "== The bill ==",
+  }
+}
+
+// The keeper votes a in one world, and b in the other.
+fn twins_in_vote(party: Party, keeper: Seat) -> Twins {
+  var twins = Twins { one: party, other: party, keeper, reveal_mark: "-- The count --" }
+  twins.step_apart(:vote(keeper, :a), :vote(keeper, :b))
+  twins
+}
+
+fn Party.is_voting(self) -> Bool { @game?.phase is some(:voting(_)) }
 
 test "until the bill, nothing that others are sent depends on a player's tastes" (
   players: PlayerCount,
+  keeper: Seat,
   steps: List<Step>,
 ) {
-  var one = party_with(players, Flavor.all), other = party_with(players, Flavor.all.reversed())
-  for step in steps {
-    one.step(step)
-    other.step(step)
-    if one.game is none { return }
-    expect one.mail_to_others() == other.mail_to_others()
-  }
+  var twins = twins_in_taste(players, keeper % players)
+  for step in steps { twins.step(step) }
 }
 
-test "until the count, nothing that others are sent depends on a player's vote" {
-  var one = party_with(3, Flavor.all), other = party_with(3, Flavor.all)
-  for _ in 0..2 {
-    one.step(:vote(0, :a))
-    other.step(:vote(0, each(Side.all)))
-    for step in [Step.look(1), :vote(1, :a), :look(1), :look(2)] {
-      one.step(step)
-      other.step(step)
+// Generated games seldom get this far.
+test "tastes stay secret through a whole week of prying" {
+  (players, keeper) = each((3, 0), (4, 3), (7, 4))
+  var twins = twins_in_taste(players, keeper)
+  for day in 0..7 {
+    spy = (keeper + 1 + day % (players - 1)) % players
+    for step in [Step.leave(keeper), :pry(spy), :rejoin(keeper), :rejoin(spy)] { twins.step(step) }
+    expect not twins.is_out
+    twins.step(:all_vote(u8(1 << (day % players))))
+    twins.step(:pry(spy))
+    twins.step(if day % 2 == 0 { :sprout } else { :graft(spy, false) })
+    while not twins.is_out and not twins.one.is_voting() { twins.step(:time_up) }
+  }
+
+  expect twins.is_out
+}
+
+test "until the count, nothing that others are sent depends on a player's vote" (
+  players: PlayerCount,
+  keeper: Seat,
+  earlier: List<Step>,
+  later: List<Step>,
+) {
+  var party = party_with(players)
+  for step in earlier { party.step(step) }
+  _ = party.take_mail()
+
+  var twins = twins_in_vote(party, keeper % players)
+  for step in later { twins.step(step) }
+}
+
+test "a vote stays secret on any day, while it's changed and the others vote and pry" {
+  (players, keeper, day) = each((3, 0, 0), (3, 2, 6), (4, 1, 1), (5, 3, 3), (7, 6, 5))
+  var party = party_with(players)
+  for _ in 0..day { party.step(:all_vote(0)) }
+  _ = party.take_mail()
+
+  var twins = twins_in_vote(party, keeper)
+  twins.step_apart(:vote(keeper, :a), :vote(keeper, :a))  // Only one of these is a change of mind.
+  twins.step_apart(:vote(keeper, :b), :vote(keeper, :a))
+  for step in [Step.pry(keeper), :leave(keeper), :rejoin(keeper)] { twins.step(step) }
+  for seat in 0..players {
+    if seat == keeper { continue }
+    expect not twins.is_out
+    for step in [Step.pry(seat), :rejoin(seat), :vote(seat, Side.all[seat % 2]), :look(seat)] {
+      twins.step(step)
     }
   }
 
-  expect one.mail_to_others() == other.mail_to_others()
+  expect twins.is_out
 }
 
 test "a game is always waiting for someone who's there" (players: PlayerCount, steps: List<Step>) {
-  var party = party_with(players, Flavor.all)
+  var party = party_with(players)
   for step in steps {
     party.step(step)
     game = party.game else return
