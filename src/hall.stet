@@ -54,6 +54,11 @@ pub fn Hall.disconnect(edit self, edit tx: Tx, client: ClientId) {
 }
 
 pub fn Hall.run(edit self, edit tx: Tx, client: ClientId, command: Command) {
+  // A seat's token is 16 random bytes that were drawn for it, and nothing else.
+  claim before Party.join(_, _, _, token) {
+    last Random.bytes returned secret and secret.size == 16 and token == codec.hex(secret)
+  }
+
   match command {
     :nothing => {}
     :help => @tell(edit tx, client, help.commands)

@@ -216,11 +216,16 @@ test "a game that nobody plays runs out, and then its clock stops" with scenario
   })
 }
 
+// Seats a player, and returns the command that takes their seat back.
+fn seat_with_token(name: Str) -> Text {
+  offer = send(name, "join {name}").cut_text("type: ").1 else panic("no token was given")
+  offer.lines()[0]
+}
+
 // Starts a game, and returns the command that takes ann's seat back.
 fn start_game_with_token() -> Text {
   seat(["bob", "cy"])
-  offer = send("ann", "join ann").cut_text("type: ").1 else panic("no token was given")
-  rejoin = offer.lines()[0]
+  rejoin = seat_with_token("ann")
   expect not send("bob", "start").contains(rejoin.last_bytes(32))
   for name in trio { _ = receive(name) }
   rejoin
@@ -262,6 +267,43 @@ test "a wrong token gets no seat, and ends the connection" with scenarios {
     close("ann")
     reply = write_bytes("thief", "rejoin {table_name} {"0".repeat(32)}\n", 1s)
     expect reply.bytes().ends_with("is kept for that token.\n") and reply.is_closed()
+  })
+}
+
+test "every digit of a token is new each time, and only its owner is told it" with scenarios {
+  with_server(() => {
+    seat(["bob"])
+    var tokens = List<Text>()
+    for _ in 0..12 {
+      token = seat_with_token("ann").trim_prefix("rejoin lunch ")
+      expect token.size == 32 and not (send("bob", "look") + send("ann", "leave")).contains(token)
+      tokens.push(token)
+    }
+
+    for at in 0..32 { expect Set.of(tokens.map(token => token[at])).size > 3 }
+  })
+}
+
+test "a token that's nearly right, or is another table's, gets no seat" with scenarios {
+  with_server(() => {
+    seat(["dee"], "cave")
+    rejoin = start_game_with_token()
+    most = rejoin.first_bytes(rejoin.size - 1)
+    guesses: List<Text> = [most, "{most}x", "{rejoin}0", rejoin.replace("lunch", "cave")]
+    for guess in guesses + ["rejoin lunch ann"] {
+      reply = write_bytes("thief", "{guess}\n", 1s)
+      expect reply.bytes().ends_with("is kept for that token.\n") and reply.is_closed()
+      close("thief")
+    }
+
+    expect receive("ann") == ""
+  })
+}
+
+test "a player can't take a second seat, even with its token" with scenarios {
+  with_server(() => {
+    expect send("bob", start_game_with_token()) == "! You're already at a table.\n"
+    expect receive("ann") == ""
   })
 }
 

@@ -33,6 +33,9 @@ pub fn Party.take_mail(edit self) -> List<Letter> { replace(edit @mail, []) }
 pub fn Party.is_deserted(self) -> Bool { @members.all(member => member.client is none) }
 
 pub fn Party.join(edit self, client: ClientId, name: Str, token: Str) {
+  claim @members
+    == if succeeds { old @members + [Member { name, token, client }] } else { old @members }
+
   if @game is not none { fail Refusal.table_busy }
   if @names().has(name) { fail Refusal.name_taken }
   if @members.size >= max_players { fail Refusal.table_full }
@@ -43,6 +46,13 @@ pub fn Party.join(edit self, client: ClientId, name: Str, token: Str) {
 
 // Returns the client that loses the seat, since a dead connection may still look open.
 pub fn Party.rejoin(edit self, client: ClientId, token: Str) -> ClientId? {
+  claim succeeds == (old @members).any(member => member.token == token)
+
+  // No seat changes hands without its token.
+  claim @members.size == old @members.size and every seat, member in old @members {
+    @members[seat] == member or (member.token == token and @members[seat].client == client)
+  }
+
   seat = @members.find_where(member => sha256.constant_time_eq(member.token, token))
     else fail Refusal.bad_token
   displaced = replace(edit @members[seat].client, client)
