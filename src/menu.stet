@@ -44,15 +44,32 @@ pub fn Tastes.points(self, dish: Dish) -> Int {
   @points_for_flavor(dish.first) + @points_for_flavor(dish.second)
 }
 
-pub fn deal_tastes() -> Tastes { Tastes { worst_first: shuffled(Flavor.all) } }
+pub fn deal_tastes() -> Tastes {
+  claim is_permutation(result.worst_first, Flavor.all)
+
+  Tastes { worst_first: shuffled(Flavor.all) }
+}
 
 pub fn deal_meals() -> List<Meal> {
+  claim result.size == 7
+
+  // No dish is offered twice.
+  claim every day, meal in result {
+    meal.a != meal.b and every earlier in result[..day] {
+      every side: Side {
+        earlier.dish(side) != meal.a and earlier.dish(side) != meal.b
+      }
+    }
+  }
+
   dishes = shuffled(Dish.all)
   List.filled_by(days.size, day => Meal { a: dishes[2 * day], b: dishes[2 * day + 1] })
 }
 
 // This doesn't use a seeded generator, whose public results would give away the secret ones.
 pub fn shuffled<T: Copy>(items: [T]) -> List<T> {
+  claim is_permutation(result, items)
+
   var deck = copy items
   for at in 0..deck.size { deck.swap(at, Random.below(at + 1)) }
   deck

@@ -25,3 +25,14 @@ test "a deal ranks every flavor, and offers no dish twice" {
 
   expect rankings.size > 50
 }
+
+test "each order comes from exactly one run of draws, so all are equally likely" {
+  var orders = Set<List<Int>>()
+  for run in 0..24 {
+    for draw in [0, run % 2, run / 2 % 3, run / 6] { Random.below.answer_next(draw) }
+    orders.add(shuffled([1, 2, 3, 4]))
+  }
+
+  expect orders.size == 24
+  expect Random.below.calls.map(call => call.args.n) == List.filled_by(4 * 24, at => at % 4 + 1)
+}

@@ -15,6 +15,42 @@ fn party_with(players: PlayerCount, odd_one: Seat = 0, odd_tastes: [Flavor] = Fl
   party
 }
 
+// Starts games as players do, with a real deal.
+fn deals(players: PlayerCount, count: Size) -> List<Party> {
+  List.filled_by(count, _ => {
+    var party = Party(2m)
+    for seat in 0..players { party.join(ClientId(seat), "p{seat}", "token{seat}") }
+    party.act(ClientId(0), :start)
+    party
+  })
+}
+
+test "whenever a player joined, they may get any seat, and keep their name and token" {
+  players = each(3, 7)
+  var places = Set<(Text, Int)>()
+  for party in deals(players, 120) {
+    for seat, member in party.members {
+      number = Int(member.client else panic("a player lost their connection"))
+      expect member.name == "p{number}" and member.token == "token{number}"
+      places.add((member.name, seat))
+    }
+  }
+
+  expect places.size == players * players
+}
+
+// There are 720 rankings, so two seats' tastes match by chance in about one game of 720.
+test "every game has a new menu, and new tastes for each seat" {
+  games = deals(7, 10).filter_map(party => party.game)
+  expect Set.of(games.map(game => game.meals)).size == 10
+  for seat in 0..7 {
+    expect Set.of(games.map(game => game.tastes[seat])).size >= 8
+    for rival in 0..seat {
+      expect games.count(game => game.tastes[seat] == game.tastes[rival]) <= 2
+    }
+  }
+}
+
 // `picks` has a bit for each seat. Steps aim at whoever is to move, so that games get somewhere.
 type Step =
   | all_vote(picks: u8)
