@@ -207,6 +207,35 @@ test "each vote and each move has two minutes" with scenarios {
   })
 }
 
+test "--turn-time sets the time for each vote and each move" with scenarios {
+  (flag, limit) = each(("10s", 10s), ("180s", 180s))
+  scenarios.run(main, settings: ["--listen", "127.0.0.1:8090", "--turn-time", flag], () => {
+    seat(trio)
+    expect send("ann", "start").contains("You have {flag} for each vote or move.")
+
+    // Neither a vote nor a look restarts the clock.
+    wait(5s)
+    _ = send("ann", "vote b")
+    _ = send("ann", "look")
+    wait(limit - 7s)
+    expect receive("ann") == ""
+    wait(3s)
+    expect receive("ann").starts_with("Time's up.\n-- The count --")
+
+    wait(limit - 4s)
+    expect receive("ann") == ""
+    wait(5s)
+    expect receive("ann").starts_with("Time's up.\nann passes.")
+  })
+}
+
+test "a turn time of under a second is refused" with scenarios {
+  scenarios.run(main, autostart: false, () => {
+    outcome = scenarios.run_command("--listen 127.0.0.1:8090 --turn-time 999ms")
+    expect outcome.exit_code == 2 and outcome.stderr.contains("has to be at least 1s")
+  })
+}
+
 test "a game that nobody plays runs out, and then its clock stops" with scenarios {
   with_server(() => {
     start_game()
