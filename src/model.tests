@@ -14,6 +14,8 @@ pub fn Model.branches(self, fork: Int) -> List<Int> {
   @below.keys().filter(part => @below.get(part) == fork).sorted()
 }
 
+pub fn Model.parts(self) -> List<Int> { @below.keys() }
+
 pub fn Model.lowest_fork(self) -> Int { @branches(body)[0] }
 
 fn Model.attach(edit self, head: Int, onto: Int) {
@@ -66,6 +68,14 @@ fn Model.oldest_branch(self, fork: Int) -> Int {
   }
 
   panic("the fork has no heads")
+}
+
+pub fn Model.oldest_first(self, fork: Int) -> List<Int> {
+  @branches(fork).sorted_by(branch => @oldest_head(branch))
+}
+
+fn Model.oldest_head(self, part: Int) -> Int {
+  if part > 0 { part } else { @oldest_head(@oldest_branch(part)) }
 }
 
 pub fn combinations(players: Int) -> List<List<Bool>> {

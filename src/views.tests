@@ -1,4 +1,7 @@
+import ./grown { Growth, grow }
 import ./menu { Flavor, Meal, Tastes }
+import ./referee { lines_of }
+import ./seats { PlayerCount }
 
 const players: List<Text> = ["ann", "bob", "cy"]
 
@@ -48,4 +51,33 @@ test "the bill scores every meal, and names all who share the win" {
     Total                      1    9   9
     Best fed: bob, cy!
     """
+}
+
+fn game_for(count: PlayerCount) -> (Game, List<Text>) {
+  tastes = List.filled(count, Tastes { worst_first: copy Flavor.all[..] })
+  (Game(tastes, [Meal { a: :hero, b: :snails }]), List.filled_by(count, seat => "p{seat}"))
+}
+
+test "each of seven players is shown with their own power" {
+  (game, names) = game_for(7)
+  (hydra, _) = grow(7, [:onto_head(1, 2), :sprout(4), :onto_fork(7, 0), :onto_head(5, 6)])
+  expect board_with(hydra, game, names)
+    .ends_with("\nPower, out of 128 combinations: p0 64, p1 32, p2 0, p3 32, p4 64, p5 32, p6 0.")
+}
+
+// At most six players lose on each of six days.
+type WeekOfMoves = List<Growth> where it.size <= 36
+
+test "the board and the count show what the model does" (
+  count: PlayerCount,
+  steps: WeekOfMoves,
+  ballots: Ballots,
+) {
+  (game, names) = game_for(count)
+  (hydra, model) = grow(count, steps)
+  expect lines_of(board_with(hydra, game, names)) == referee.board(model, names)
+
+  votes = List.filled_by(count, seat => ballots / (1 << seat) % 2 == 1)
+  expect lines_of(drawing.count(hydra.neck, names, ballots))
+    == referee.count(model, names, votes)[1..]
 }
