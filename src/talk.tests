@@ -1,0 +1,266 @@
+// Plays whole weeks through the hall, from a real deal, and predicts every line that each player is
+// sent. The only secrets that go into a player's lines are their own, so a leak fails too.
+import ./hall
+import ./menu { Dish, days }
+import ./model { Model }
+import ./referee { label, letter, lines_of }
+import ./seats { PlayerCount, max_players }
+
+const turn_time = 30s
+
+with SharedHall = hall.new(turn_time)
+
+// `points` has what each dish that was served was worth to the player.
+type Player {
+  name: Text,
+  client: ClientId,
+  unread: List<Text> = [],
+  tastes: Map<Text, Int> = Map(),
+  points: List<Int> = [],
+}
+
+fn Player.fetch(edit self) {
+  outbox = shared_state.change(SharedHall, (hall, _) => hall.take_outbox(@client))
+  @unread.append(lines_of(outbox.text))
+}
+
+fn Player.send(edit self, line: Str) { run_line(@client, line) }
+
+fn Player.hears(edit self, lines: [Text]) {
+  @fetch()
+  expect @unread.first_items(lines.size) == lines
+  @unread.remove_range(0, lines.size)
+}
+
+fn Player.worth(self, dish: Dish) -> Int {
+  [dish.first, dish.second].sum(flavor => @tastes.get(flavor.name) else panic("no such taste"))
+}
+
+// The players are in the order of their seats, and `meals` are those that they've been shown.
+type Week {
+  players: List<Player>,
+  model: Model,
+  meals: List<List<Dish>> = [],
+  served: List<Dish> = [],
+}
+
+fn Week.names(self) -> List<Text> { @players.map(player => player.name) }
+
+fn Week.list(self, seats: [Int]) -> Text { seats.map(seat => @players[seat].name).join(", ") }
+
+fn Week.all_hear(edit self, lines: [Text]) {
+  for edit player in @players { player.hears(lines) }
+}
+
+// The seats and the tastes are random, so they're read from what the players are told.
+fn start_week(count: PlayerCount) -> Week {
+  var players = List.filled_by(count, number => Player {
+    name: "p{number}",
+    client: shared_state.change(SharedHall, (hall, tx) => hall.connect(edit tx)),
+  })
+
+  for edit player in players { player.send("join {player.name}") }
+  for edit player in players {
+    player.fetch()
+    player.unread.clear()
+  }
+
+  players[0].send("start")
+  for edit player in players {
+    player.hears(["The hydra wakes up hungry. You have 30s for each vote or move."])
+    for taste in player.unread.remove(0).trim_prefix("Your secret tastes: ").split_text(", ") {
+      (flavor, points) = taste.trim_suffix(".").cut(' ')
+      player.tastes[flavor] = points?.to_int() else panic("a taste has no points")
+    }
+
+    expect player.tastes.values() == [5, 4, 3, 2, 1, 0]
+  }
+
+  players.sort_by(player => player.unread.find_where(line => line.ends_with(player.name)) else 0)
+  Week { players, model: Model(count) }
+}
+
+// A day's dishes are read from the first menu that shows them.
+fn Week.shows_menu(edit self, seat: Int, request: Str) {
+  day = @served.size
+  edit player = @players[seat]
+  player.hears(["{days[day]}'s menu:"])
+  if @meals.size == day {
+    @meals.push(player.unread[..2].map(line => {
+      Dish.all.first_where(dish => line.contains(dish.title)) else panic("no such dish")
+    }))
+  }
+
+  for side, dish in @meals[day] {
+    flavors = "{dish.first.name}, {dish.second.name}"
+    player.hears(["{letter(side == 1)} {dish.title} {flavors} worth {player.worth(dish)} to you"])
+  }
+
+  player.hears([request])
+}
+
+fn Week.run_out_of_time(edit self) {
+  _ = tasks.sleep(turn_time)
+  shared_state.change(SharedHall, (hall, tx) => hall.call_time(edit tx, "lunch"))
+  @all_hear(["Time's up."])
+}
+
+// What a player does on one day. Picks wrap around the player's heads, and the hydra's parts.
+type Vote = a | b | a_then_b | b_then_a | silent
+type Turn = sprout(pick: u8) | graft(pick: u8, onto: u8) | pass | silent
+data Plan { vote: Vote, turn: Turn }
+
+fn Week.open_day(edit self) {
+  @all_hear(["== {days[@served.size]}, lunch {@served.size + 1} of 7 =="])
+  @all_hear(referee.board(@model, @names()))
+  for seat in 0..@players.size { @shows_menu(seat, "Type vote a or vote b.") }
+}
+
+// Returns whether each player's last vote was for b.
+fn Week.vote(edit self, plans: [Plan]) -> List<Bool?> {
+  var votes = List<Bool?>.filled(plans.size, none)
+  for seat, plan in plans {
+    if plan.vote == :silent { continue }
+    for side in plan.vote.name.split_text("_then_") {
+      if not votes.has(none) { break }
+      is_news = votes[seat] is none
+      votes[seat] = side == "b"
+      @players[seat].send("vote {side}")
+      awaited = List.filled_by(plans.size, each => Int(each)).filter(each => votes[each] is none)
+      waiting = if awaited.is_empty() { "" } else { " Waiting for {@list(awaited)} to vote." }
+      if is_news { @all_hear(["{@players[seat].name} has voted.{waiting}"]) }
+      @players[seat].hears(["Your vote is {side}."])
+    }
+  }
+
+  if votes.has(none) { @run_out_of_time() }
+  votes
+}
+
+// Returns the losers, in the order in which they move.
+fn Week.eat(edit self, votes: [Bool?]) -> List<Int> {
+  cast = votes.map(vote => vote else false)
+  is_b = @model.votes_for_b(@model.lowest_fork(), cast)
+  dish = @meals[@served.size][Int(is_b)]
+  @served.push(dish)
+  @all_hear(referee.count(@model, @names(), cast))
+  for edit player in @players {
+    player.points.push(player.worth(dish))
+    score = "Your score is {player.points.sum()}."
+    player.hears(["The hydra eats the {dish.title}, worth {player.worth(dish)} to you. {score}"])
+  }
+
+  if @served.size == 7 { return [] }
+  losers = List.filled_by(votes.size, seat => Int(seat)).filter(seat => votes[seat] == (not is_b))
+  movers = losers.sorted_by(seat => (-@model.power(votes.size, seat), seat))
+  if not movers.is_empty() { @all_hear(["Losers to move: {@list(movers)}."]) }
+  movers
+}
+
+// Returns whether the hydra changed. A player whose graft is refused passes.
+fn Week.move(edit self, mover: Int, turn: Turn) -> Bool {
+  name = copy @players[mover].name
+  for seat in 0..@players.size {
+    if seat != mover { @players[seat].hears(["Waiting for {name} to move."]) }
+  }
+
+  @shows_menu(mover, "Your move: sprout HEAD, graft HEAD PLACE, or pass.")
+  parts = @model.parts()
+  heads = parts.filter(part => part > 0 and @model.owners[part - 1] == mover)
+  match turn {
+    :sprout(pick) => {
+      head = heads[pick % heads.size]
+      @model.sprout(head)
+      @try_and_move(mover, "sprout h{head}", "{name} splits h{head} in two.")
+      return true
+    }
+    :graft(pick, onto) => {
+      (head, place) = (heads[pick % heads.size], parts[onto % parts.size])
+      line = "graft h{head} {label(place)}"
+      if @model.graft(head, place) {
+        neck = if place > 0 { "the neck of " } else { "" }
+        @try_and_move(mover, line, "{name} grafts h{head} onto {neck}{label(place)}.")
+        return true
+      }
+
+      @players[mover].send(line)
+      @players[mover].hears(["! That head is already there. Graft it onto another neck."])
+      @players[mover].send("pass")
+    }
+    :pass => @players[mover].send("pass")
+    :silent => @run_out_of_time()
+  }
+
+  @all_hear(["{name} passes."])
+  false
+}
+
+// The model has already made the move.
+fn Week.try_and_move(edit self, mover: Int, line: Str, news: Str) {
+  @players[mover].send("try {line}")
+  @players[mover].hears(["That move would give:"])
+  @players[mover].hears(referee.board(@model, @names()))
+  @players[mover].send(line)
+  @all_hear([news])
+}
+
+fn Week.look(edit self, seat: Int) {
+  @players[seat].send("look")
+  @players[seat].hears(referee.board(@model, @names()))
+  edit player = @players[seat]
+  tastes = player.tastes.map((flavor, points) => "{flavor} {points}").join(", ")
+  player.hears(["Your secret tastes: {tastes}.", "Your score is {player.points.sum()}."])
+  @shows_menu(seat, "Type vote a or vote b.")
+}
+
+fn Week.pay(edit self) {
+  @all_hear(["== The bill ==", @names().join(" ")])
+  for day, dish in copy @served {
+    points = @players.map(player => "{player.points[day]}").join(" ")
+    @all_hear(["{days[day].first_bytes(3)} {dish.title} {points}"])
+  }
+
+  totals = @players.map(player => player.points.sum())
+  best = @players.filter(player => player.points.sum() == totals.max()).map(player => player.name)
+  @all_hear(["Total {totals.map(total => "{total}").join(" ")}", "Best fed: {best.join(", ")}!"])
+  @all_hear(["Type start when everyone's here."])
+  expect @players.all(player => player.unread.is_empty())
+}
+
+fn play_week(count: PlayerCount, plans: [[Plan; max_players]; 7]) {
+  var week = start_week(count)
+  for day, today in plans {
+    week.open_day()
+    week.look(day % count)
+    movers = week.eat(week.vote(today[..count]))
+    for at, mover in movers {
+      has_changed = week.move(mover, today[mover].turn)
+      if has_changed and at < movers.size - 1 {
+        week.all_hear(referee.board(week.model, week.names()))
+      }
+    }
+  }
+
+  week.pay()
+}
+
+test "every line of a week is the one that the rules call for" (
+  count: PlayerCount,
+  plans: [[Plan; max_players]; 7],
+) {
+  play_week(count, plans)
+}
+
+test "so is every line of a busy week, at each size of table" {
+  votes = [Vote.a, :b, :b_then_a, :a_then_b, :b, :a, :silent, :a, :b, :a, :b]
+  var plans = [[Plan { vote: :a, turn: :pass }; max_players]; 7]
+  for day in 0..7 {
+    for seat in 0..max_players {
+      pick = u8(5 * day + 3 * seat)
+      turn = if pick % 3 == 1 { Turn.sprout(pick) } else { :graft(pick, pick / 2) }
+      plans[day][seat] = Plan { vote: votes[(2 * day + seat) % votes.size], turn }
+    }
+  }
+
+  play_week(each(3..=7), plans)
+}
