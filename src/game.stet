@@ -1,6 +1,6 @@
 // One game: each day a vote, a meal, and a move for each player who lost.
 import ./hydra { Hydra }
-import ./menu { Dish, Meal, Tastes }
+import ./menu { Dish, Meal, Tastes, worth }
 import ./move { Move, after_move }
 import ./power { power_of }
 import ./refusal { Refusal }
@@ -29,6 +29,8 @@ pub type Game {
 
 pub fn Game.new(take tastes: List<Tastes>, take meals: List<Meal>) -> Game {
   require meals.size > 0
+  claim result.tastes == tastes and result.meals == meals and result.served == []
+  claim result.phase is :voting(votes) and every vote in votes { vote is none }
 
   players = PlayerCount(tastes.size)
   Game { players, tastes, meals, hydra: Hydra(players) }
@@ -45,9 +47,31 @@ pub fn Game.seats(self) -> List<Seat> { List.filled_by(@players, seat => Seat(se
 
 pub fn Game.power(self, seat: Seat) -> Int { power_of(@hydra.neck, @players, seat) }
 
-pub fn Game.score(self, seat: Seat) -> Int { @served.sum(dish => @tastes[seat].points(dish)) }
+// The rule of the score, for claims.
+pub spec fn earned(tastes: Tastes, served: [Dish]) -> Int {
+  served.sum(dish => worth(tastes, dish))
+}
+
+pub fn Game.score(self, seat: Seat) -> Int {
+  require seat < @players
+  claim result == earned(@tastes[seat], @served)
+
+  @served.sum(dish => @tastes[seat].points(dish))
+}
 
 pub fn Game.leaders(self) -> List<Seat> {
+  claim every seat: Seat {
+    result.has(seat)
+      == (seat < @players
+        and every rival in @tastes { earned(rival, @served) <= earned(@tastes[seat], @served) })
+  }
+
+  // Somebody always wins.
+  claim result.size > 0 by {
+    spec best = @tastes.find_max_by(own => earned(own, @served)) else 0
+    prove result.has(best)
+  }
+
   seats = @seats()
   seats.filter(seat => seats.all(rival => @score(rival) <= @score(seat)))
 }
@@ -81,7 +105,9 @@ pub fn Game.vote(edit self, seat: Seat, side: Side) {
 // Counts the votes, serves the winning dish, and returns how everyone's heads voted.
 pub fn Game.serve(edit self) -> Ballots {
   require @phase is :voting(_)
-  claim @served == old @served + [(old self).next_meal().dish(rightful_vote(@hydra.neck, result))]
+  spec meal = (old @meals)[old @served.size]
+  claim @served
+    == old @served + [if rightful_vote(@hydra.neck, result) == :a { meal.a } else { meal.b }]
   claim identical(self, Game { ..old self, served: @served, phase: @phase })
   claim if old @phase is :voting(votes) {
     every seat: Seat { choice(result, seat) == (votes[seat] else :a) }

@@ -35,12 +35,25 @@ pub fn Meal.dish(self, side: Side) -> Dish {
 
 // A player's ranking of the flavors. A flavor's position in it is its points, from 0 to 5.
 pub data Tastes { worst_first: List<Flavor> }
+  where worst_first.size == 6 and Flavor.all.all(flavor => worst_first.has(flavor))
+
+// What a dish is worth, for claims: the position of each of its two flavors in the ranking.
+pub spec fn worth(tastes: Tastes, dish: Dish) -> Int {
+  (tastes.worst_first.find(dish.first) else 0) + (tastes.worst_first.find(dish.second) else 0)
+}
 
 pub fn Tastes.points_for_flavor(self, flavor: Flavor) -> Size {
+  claim result <= 5 and @worst_first[result] == flavor
+
   @worst_first.find(flavor) else panic("every flavor is ranked")
 }
 
 pub fn Tastes.points(self, dish: Dish) -> Int {
+  claim result == worth(self, dish)
+
+  // No dish costs points, or counts a favorite flavor twice.
+  claim 1 <= result <= 9
+
   @points_for_flavor(dish.first) + @points_for_flavor(dish.second)
 }
 
