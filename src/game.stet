@@ -1,7 +1,7 @@
 // One game: each day a vote, a meal, and a move for each player who lost.
 import ./hydra { Hydra }
 import ./menu { Dish, Meal, Tastes, worth }
-import ./move { Move, after_move }
+import ./move { Move, after_move, is_legal }
 import ./power { power_of }
 import ./refusal { Refusal }
 import ./seats { PlayerCount, Seat, max_players }
@@ -133,7 +133,8 @@ pub fn Game.serve(edit self) -> Ballots {
 }
 
 pub fn Game.move(edit self, seat: Seat, move: Move) {
-  claim if succeeds { old @phase is :moving(movers) and movers[0] == seat }
+  claim succeeds
+    == (old @phase is :moving(movers) and movers[0] == seat and is_legal(old @hydra, seat, move))
   claim if succeeds { @hydra == after_move(old @hydra, seat, move) }
   claim if succeeds {
     every mover: Seat {

@@ -1,6 +1,6 @@
 // A whole hydra, and the two ways in which it changes: sprouting and grafting. Each makes a new
 // hydra, which is cheap at a few dozen heads, so a refused move can't leave one half changed.
-import ./neck { Branch, Head, Part, has_no_stumps, paths_to }
+import ./neck { Branch, Head, Part, crowd_at, has_no_stumps, paths_to }
 import ./refusal { Refusal }
 import ./seats { PlayerCount, min_players }
 
@@ -43,9 +43,18 @@ pub fn Hydra.after_sprout(self, head: Head) -> Hydra {
   }
 }
 
+// A head may go to any head or fork of the hydra, other than itself and the fork that it's on.
+pub spec fn can_graft(neck: Branch, head: Head, onto: Part) -> Bool {
+  paths_to(neck, onto) > 0 and match onto {
+    :head(host) => host != head
+    :fork(fork) => crowd_at(neck, fork, head) == 0
+  }
+}
+
 // Moves `head` to another fork, or onto another head's neck, which then forks.
 pub fn Hydra.after_graft(self, head: Head, onto: Part) -> Hydra {
   require @heads.has(head)
+  claim succeeds == can_graft(@neck, head, onto)
   claim if succeeds { result.heads == @heads }
 
   if not @neck.has(onto) { fail Refusal.no_such_place }

@@ -1,5 +1,5 @@
 // A move as a player names it, by the numbers of the heads and forks.
-import ./hydra { Hydra }
+import ./hydra { Hydra, can_graft }
 import ./neck { Head, Part }
 import ./refusal { Refusal }
 import ./seats { Seat }
@@ -7,8 +7,32 @@ import ./seats { Seat }
 pub type Place = head(Int) | fork(Int)
 pub type Move = sprout(head: Int) | graft(head: Int, onto: Place) | pass
 
+// The head or fork that a player means, if there's a head with that number.
+pub spec fn part_at(hydra: Hydra, place: Place) -> Part? {
+  match place {
+    :head(number) => Part.head(try hydra.heads.get(number - 1))
+    :fork(number) => Part.fork(number)
+  }
+}
+
+// The moves that a player may make, when it's their turn.
+pub spec fn is_legal(hydra: Hydra, seat: Seat, move: Move) -> Bool {
+  match move {
+    :sprout(number) => hydra.heads.has(Head { number, owner: seat })
+    :graft(number, place) => {
+      head = Head { number, owner: seat }
+      hydra.heads.has(head)
+        and part_at(hydra, place) is some(onto)
+        and can_graft(hydra.neck, head, onto)
+    }
+    :pass => true
+  }
+}
+
 // Returns the hydra as it would be if this player made the move.
 pub fn after_move(hydra: Hydra, seat: Seat, move: Move) -> Hydra {
+  claim succeeds == is_legal(hydra, seat, move)
+
   // Nobody moves another player's head.
   claim if succeeds and move is :sprout(number) | :graft(number, _) {
     hydra.heads.has(Head { number, owner: seat })

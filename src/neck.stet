@@ -28,6 +28,18 @@ pub spec fn has_no_stumps(branch: Branch) -> Bool {
   }
 }
 
+// The number of branches on the fork numbered `fork` if `head` is one of them, or else 0.
+pub spec fn crowd_at(branch: Branch, fork: Int, head: Head) -> Int {
+  claim result >= 0
+  claim if result > 0 {
+    paths_to(branch, :fork(fork)) > 0 and paths_to(branch, :head(head)) > 0
+  }
+
+  :fork(number, branches) = branch else return 0
+  here = if number == fork and branches.has(:head(head)) { branches.size } else { 0 }
+  here + branches.sum(inner => crowd_at(inner, fork, head))
+}
+
 pub fn Branch.bottom(self) -> Part {
   match self {
     :head(head) => :head(head)
@@ -55,6 +67,13 @@ fn way_to(branches: [Branch], part: Part) -> Size? {
 
 // Returns the fork that has `head` as a direct branch.
 pub fn Branch.fork_below(self, head: Head) -> Part? {
+  proved require paths_to(self, :head(head)) == 1
+  claim (result is none) == (self is :head(_))
+  claim result is not some(:head(_))
+  claim every fork: Int {
+    (result == Part.fork(fork)) == (crowd_at(self, fork, head) > 0)
+  }
+
   :fork(number, branches) = self else return none
   branches[try way_to(branches, :head(head))].fork_below(head) else Part.fork(number)
 }
@@ -84,13 +103,16 @@ pub fn Branch.with_head(self, head: Head, onto: Part, new_fork: Int) -> Branch {
 
 // Takes `head` off. A fork that's left with one branch straightens into that branch.
 pub fn Branch.without_head(self, head: Head) -> Branch {
-  proved require self is :fork(_, _) and paths_to(self, :head(head)) > 0 and has_no_stumps(self)
+  proved require self is :fork(_, _) and paths_to(self, :head(head)) == 1 and has_no_stumps(self)
   claim has_no_stumps(result)
   claim every other: Head {
     paths_to(result, :head(other)) == paths_to(self, :head(other)) - Int(other == head)
   }
 
-  claim every fork: Int { paths_to(result, :fork(fork)) <= paths_to(self, :fork(fork)) }
+  claim every fork: Int {
+    paths_to(result, :fork(fork))
+      == paths_to(self, :fork(fork)) - Int(crowd_at(self, fork, head) == 2)
+  }
 
   :fork(number, branches) = self else panic("a lone head can't be taken off")
   at = way_to(branches, :head(head)) else panic("the head isn't on this branch")
