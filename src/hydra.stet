@@ -1,6 +1,6 @@
 // A whole hydra, and the two ways in which it changes: sprouting and grafting. Each makes a new
 // hydra, which is cheap at a few dozen heads, so a refused move can't leave one half changed.
-import ./neck { Branch, Head, Part, crowd_at, has_no_stumps, paths_to }
+import ./neck { Branch, Head, Part, crowd_at, has_no_stumps, paths_to, paths_via }
 import ./refusal { Refusal }
 import ./seats { PlayerCount, min_players }
 
@@ -28,11 +28,36 @@ pub fn Hydra.new(players: PlayerCount) -> Hydra {
   Hydra { neck: :fork(1, branches), heads, forks_grown: 1 }
 }
 
+spec fn has_fork(neck: Branch, fork: Int) -> Bool { paths_to(neck, :fork(fork)) > 0 }
+
+// `head` has been put at `onto`, and no other head has moved. This says which heads are beyond each
+// fork, and that settles the shape of a neck.
+pub spec fn is_put_at(before: Branch, after: Branch, head: Head, onto: Part) -> Bool {
+  every fork: Int {
+    every other: Head {
+      if has_fork(after, fork) {
+        paths_via(after, fork, :head(other))
+          == if has_fork(before, fork) {
+            paths_via(before, fork, if other == head { onto } else { :head(other) })
+          } else {
+            Int(other == head or onto == :head(other))
+          }
+      }
+    }
+  }
+}
+
 // Splits `head` in two. Its neck forks, and the twin is the youngest head of all.
 pub fn Hydra.after_sprout(self, head: Head) -> Hydra {
   require @heads.has(head)
   claim result.heads.size == @heads.size + 1 and @heads.is_prefix_of(result.heads)
   claim result.heads[@heads.size].owner == head.owner
+  claim is_put_at(@neck, result.neck, result.heads[@heads.size], :head(head))
+  claim every fork: Int {
+    has_fork(result.neck, fork) == (has_fork(@neck, fork) or fork == @forks_grown + 1)
+  }
+
+  claim result.forks_grown == @forks_grown + 1
 
   twin = Head { number: @heads.size + 1, owner: head.owner }
   forks_grown = @forks_grown + 1
@@ -55,7 +80,23 @@ pub spec fn can_graft(neck: Branch, head: Head, onto: Part) -> Bool {
 pub fn Hydra.after_graft(self, head: Head, onto: Part) -> Hydra {
   require @heads.has(head)
   claim succeeds == can_graft(@neck, head, onto)
-  claim if succeeds { result.heads == @heads }
+  claim if succeeds {
+    result.heads == @heads and is_put_at(@neck, result.neck, head, onto)
+  }
+
+  claim if succeeds { result.forks_grown == @forks_grown + Int(onto is :head(_)) }
+
+  // The head's old fork straightens if it had only two branches, and every other fork stays.
+  claim if succeeds {
+    every fork: Int {
+      has_fork(result.neck, fork)
+        == if has_fork(@neck, fork) {
+          crowd_at(@neck, fork, head) != 2
+        } else {
+          onto is :head(_) and fork == result.forks_grown
+        }
+    }
+  }
 
   if not @neck.has(onto) { fail Refusal.no_such_place }
   rest = @neck.without_head(head)

@@ -33,6 +33,15 @@ pub spec fn is_legal(hydra: Hydra, seat: Seat, move: Move) -> Bool {
 pub fn after_move(hydra: Hydra, seat: Seat, move: Move) -> Hydra {
   claim succeeds == is_legal(hydra, seat, move)
 
+  claim if succeeds {
+    match move {
+      :sprout(number) => result == hydra.after_sprout(Head { number, owner: seat })
+      :graft(number, place) => part_at(hydra, place) is some(onto)
+        and result == hydra.after_graft(Head { number, owner: seat }, onto)
+      :pass => result == hydra
+    }
+  }
+
   // Nobody moves another player's head.
   claim if succeeds and move is :sprout(number) | :graft(number, _) {
     hydra.heads.has(Head { number, owner: seat })

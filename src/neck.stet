@@ -20,6 +20,18 @@ pub spec fn paths_to(branch: Branch, part: Part) -> Int {
   }
 }
 
+// The number of those ways that go through the fork numbered `fork`, or end at it.
+pub spec fn paths_via(branch: Branch, fork: Int, part: Part) -> Int {
+  claim result >= 0
+  claim if result > 0 {
+    paths_to(branch, :fork(fork)) > 0 and paths_to(branch, part) > 0
+  }
+
+  :fork(number, branches) = branch else return 0
+  here = if number == fork { paths_to(branch, part) } else { 0 }
+  here + branches.sum(inner => paths_via(inner, fork, part))
+}
+
 // Every fork has at least two branches.
 pub spec fn has_no_stumps(branch: Branch) -> Bool {
   match branch {
@@ -80,7 +92,7 @@ pub fn Branch.fork_below(self, head: Head) -> Part? {
 
 // Adds `head` to a fork, or to another head's neck, which then becomes the fork `new_fork`.
 pub fn Branch.with_head(self, head: Head, onto: Part, new_fork: Int) -> Branch {
-  proved require paths_to(self, onto) > 0 and has_no_stumps(self)
+  proved require paths_to(self, onto) == 1 and has_no_stumps(self)
   claim has_no_stumps(result)
   claim every part: Part {
     paths_to(result, part)
@@ -89,12 +101,31 @@ pub fn Branch.with_head(self, head: Head, onto: Part, new_fork: Int) -> Branch {
         + Int(onto is :head(_) and part == :fork(new_fork))
   }
 
+  // `head` is now beyond every fork that leads to `onto`, and a new fork holds just those two.
+  claim every fork: Int {
+    every other: Head {
+      paths_via(result, fork, :head(other))
+        == paths_via(self, fork, :head(other))
+          + (if other == head { paths_via(self, fork, onto) } else { 0 })
+          + (if onto is :head(host) and fork == new_fork {
+            Int(other == head) + Int(other == host)
+          } else {
+            0
+          })
+    }
+  }
+
   :fork(number, branches) = self else return :fork(new_fork, [copy self, :head(head)])
   var grown = copy branches
   if onto == :fork(number) {
     grown.push(:head(head))
   } else {
     at = way_to(branches, onto) else panic("the place isn't on this branch")
+    prove every other, inner in branches { other == at or paths_to(inner, onto) == 0 }
+    prove every fork: Int {
+      branches.sum(inner => paths_via(inner, fork, onto)) == paths_via(branches[at], fork, onto)
+    }
+
     grown[at] = branches[at].with_head(head, onto, new_fork)
   }
 
@@ -112,6 +143,16 @@ pub fn Branch.without_head(self, head: Head) -> Branch {
   claim every fork: Int {
     paths_to(result, :fork(fork))
       == paths_to(self, :fork(fork)) - Int(crowd_at(self, fork, head) == 2)
+  }
+
+  // Whatever is left is beyond the same forks as before.
+  claim every fork: Int {
+    every part: Part {
+      if paths_to(result, :fork(fork)) == paths_to(self, :fork(fork))
+          and paths_to(result, part) == paths_to(self, part) {
+        paths_via(result, fork, part) == paths_via(self, fork, part)
+      }
+    }
   }
 
   :fork(number, branches) = self else panic("a lone head can't be taken off")
