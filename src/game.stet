@@ -121,6 +121,21 @@ pub fn Game.serve(edit self) -> Ballots {
     }
   }
 
+  // The most powerful loser moves first, and of equals, the one in the lower seat.
+  claim if @phase is :moving(movers) {
+    every at, later in movers {
+      every earlier in movers[..at] {
+        lead = power_of(@hydra.neck, @players, earlier) - power_of(@hydra.neck, @players, later)
+        lead > 0 or (lead == 0 and earlier < later)
+      }
+    }
+  }
+
+  // No vote is carried over to the next day.
+  claim if @phase is :voting(votes) {
+    every vote in votes { vote is none }
+  }
+
   :voting(votes) = @phase else panic("there's no vote to count")
   ballots = ballots_from(votes)
   winner = vote_of(@hydra.neck, ballots)
@@ -142,6 +157,10 @@ pub fn Game.move(edit self, seat: Seat, move: Move) {
     }
   }
 
+  claim if succeeds and old @phase is :moving(movers) {
+    @phase == if movers.size > 1 { :moving(movers[1..]) } else { :voting([none; max_players]) }
+  }
+
   claim identical(self, Game { ..old self, hydra: @hydra, phase: @phase })
   claim if fails { identical(self, old self) }
 
@@ -161,6 +180,9 @@ fn phase_for(movers: [Seat]) -> Phase {
 
 fn voters_for(votes: Votes, side: Side) -> List<Seat> {
   claim every seat: Seat { result.count_of(seat) == Int(votes[seat] == side) }
+  claim every at, later in result {
+    every earlier in result[..at] { earlier < later }
+  }
 
   var voters = List<Seat>()
   for seat, vote in votes {
