@@ -45,8 +45,6 @@ pub fn Game.next_meal(self) -> Meal {
 
 pub fn Game.seats(self) -> List<Seat> { List.filled_by(@players, seat => Seat(seat)) }
 
-pub fn Game.power(self, seat: Seat) -> Int { power_of(@hydra.neck, @players, seat) }
-
 // The rule of the score, for claims.
 pub spec fn earned(tastes: Tastes, served: [Dish]) -> Int {
   served.sum(dish => worth(tastes, dish))
@@ -139,9 +137,7 @@ pub fn Game.serve(edit self) -> Ballots {
   :voting(votes) = @phase else panic("there's no vote to count")
   ballots = ballots_from(votes)
   winner = vote_of(@hydra.neck, ballots)
-
-  // The weakest loser moves last, and so has the last word.
-  movers = voters_for(votes, winner.other()).sorted_by(seat => -@power(seat))
+  movers = strongest_first(voters_for(votes, winner.other()), @hydra, @players)
   @served.push(@next_meal().dish(winner))
   @phase = if @served.size == @meals.size { :over } else { phase_for(movers) }
   ballots
@@ -176,6 +172,11 @@ pub spec fn moves_due(phase: Phase, seat: Seat) -> Int {
 
 fn phase_for(movers: [Seat]) -> Phase {
   if movers.is_empty() { :voting(no_votes) } else { :moving(movers) }
+}
+
+// The weakest loser moves last, and so has the last word.
+fn strongest_first(losers: [Seat], hydra: Hydra, players: PlayerCount) -> List<Seat> {
+  losers.sorted_by(seat => -power_of(hydra.neck, players, seat))
 }
 
 fn voters_for(votes: Votes, side: Side) -> List<Seat> {

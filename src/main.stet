@@ -4,6 +4,7 @@ import net
 import tasks
 import server/listener
 import ./hall { SharedHall }
+import ./privacy
 import ./talk
 import ./timekeeper
 
