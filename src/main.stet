@@ -3,7 +3,9 @@ import cli
 import net
 import tasks
 import server/listener
-import ./hall { SharedHall }
+import ./game { Game }
+import ./hall { Hall, SharedHall }
+import ./party { Party }
 import ./privacy
 import ./talk
 import ./timekeeper
@@ -15,6 +17,11 @@ data Options is cli.Cli {
   listen: net.Address,       // where players connect
   turn_time: TurnTime = 2m,  // how long a vote or a move may take
 }
+
+// The claims on these functions say who may do what, so nothing may go round them.
+claim never uses Party.join except [Hall.run]
+claim never uses Game.vote except [Party.act]
+claim never uses Game.move except [Party.act, Party.end_turn]
 
 // The exit code is 2 for a bad option, and 1 for any other failure.
 fn main() {

@@ -73,6 +73,16 @@ pub fn Party.leave(edit self, client: ClientId) {
 }
 
 pub fn Party.act(edit self, client: ClientId, action: Action) {
+  // A client only votes and moves for its own seat, and as it asked. The table may pass for a
+  // player.
+  claim before Game.vote(_, voter, side) {
+    action == :vote(side) and (old @members).get(voter)?.client == client
+  }
+
+  claim before Game.move(_, mover, move) {
+    move is :pass or (action == :move(move) and (old @members).get(mover)?.client == client)
+  }
+
   seat = @seat_of(client)
   match action {
     :look => @tell(seat, @overview(seat))
