@@ -229,6 +229,16 @@ test "--turn-time sets the time for each vote and each move" with scenarios {
   })
 }
 
+test "tables whose time runs out together are all moved on at once" with scenarios {
+  hosts = ["ann", "dee", "gus"]
+  with_server(() => {
+    for host in hosts { seat([host, "{host}2", "{host}3"], host) }
+    _ = tasks.map(hosts, host => send(host, "start"))
+    wait(121s)
+    expect tasks.map(hosts, host => receive(host)).all(text => text.starts_with("Time's up."))
+  })
+}
+
 test "a turn time of under a second is refused" with scenarios {
   scenarios.run(main, autostart: false, () => {
     outcome = scenarios.run_command("--listen 127.0.0.1:8090 --turn-time 999ms")

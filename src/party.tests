@@ -1,3 +1,4 @@
+import tasks
 import ./menu { Dish, Flavor, Meal, Tastes }
 import ./seats { PlayerCount }
 
@@ -214,4 +215,40 @@ test "a game is always waiting for someone who's there" (players: PlayerCount, s
     game = party.game else return
     expect party.is_deserted() or game.awaited().any(seat => party.members[seat].client is not none)
   }
+}
+
+// Tells one turn from the next: the number of lunches served, and whose move it is.
+fn Party.turn(self) -> (Int, Seat?)? {
+  game = try @game
+  (Int(game.served.size), if game.phase is :moving(movers) { movers[0] } else { none })
+}
+
+fn expect_full_turns(players: PlayerCount, steps: [Step]) {
+  var party = party_with(players), deadline = Clock.monotonic() + 2m
+  for step in steps {
+    _ = tasks.sleep(1s)
+    before = party.turn()
+    party.step(step)
+    if party.game is none { return }
+    if party.turn() != before { deadline = Clock.monotonic() + 2m }
+    expect party.is_overdue(deadline) and not party.is_overdue(deadline - 1ms)
+  }
+}
+
+test "each turn gets the whole time, and nothing within it buys more" (
+  players: PlayerCount,
+  steps: List<Step>,
+) {
+  expect_full_turns(players, steps)
+}
+
+test "a player can't stall by prying or rejoining, or use up the next mover's time" {
+  stalling: List<Step> = [:pry(0), :leave(4), :rejoin(4), :rejoin(0)]
+  expect_full_turns(5, stalling + [:all_vote(0b11)] + stalling + [:sprout, :time_up])
+}
+
+test "when a turn runs out, the next mover isn't waited for if they've gone" {
+  var party = party_with(5)
+  for step in [Step.all_vote(0b11), :leave(1), :time_up] { party.step(step) }
+  expect party.turn() == (1, none)
 }

@@ -1,0 +1,34 @@
+import ./command { parse }
+
+with SharedHall = new(2m)
+
+fn connect() -> ClientId {
+  shared_state.change(SharedHall, (hall, tx) => hall.connect(edit tx))
+}
+
+fn send(client: ClientId, line: Str) {
+  shared_state.change(SharedHall, (hall, tx) => hall.run(edit tx, client, parse(line)))
+}
+
+fn receive(client: ClientId) -> Text {
+  shared_state.change(SharedHall, (hall, _) => hall.take_outbox(client)).text
+}
+
+fn start_game(table_name: Str) -> List<ClientId> {
+  clients = List.filled_by(3, _ => connect())
+  for number, client in clients { send(client, "join p{number} {table_name}") }
+  send(clients[0], "start")
+  clients
+}
+
+test "a table that moves on just after it's found overdue keeps its new turn" {
+  clients = start_game("lunch")
+  _ = tasks.sleep(2m)
+  now = Clock.monotonic()
+  expect shared_state.read(SharedHall, hall => hall.overdue_tables(now)) == ["lunch"]
+
+  for client in clients { send(client, "vote a") }
+  _ = receive(clients[0])
+  shared_state.change(SharedHall, (hall, tx) => hall.call_time(edit tx, "lunch"))
+  expect receive(clients[0]) == ""
+}
