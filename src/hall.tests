@@ -32,3 +32,13 @@ test "a table that moves on just after it's found overdue keeps its new turn" {
   shared_state.change(SharedHall, (hall, tx) => hall.call_time(edit tx, "lunch"))
   expect receive(clients[0]) == ""
 }
+
+test "nothing is kept of a connection or a table that has closed" {
+  for client in start_game("cave") + [connect()] {
+    for _ in 0..2 {
+      shared_state.change(SharedHall, (hall, tx) => hall.disconnect(edit tx, client))
+    }
+  }
+
+  expect shared_state.read(SharedHall, hall => hall.clients.size() + hall.parties.size()) == 0
+}

@@ -1,5 +1,6 @@
 import tasks
 import ./menu { Dish, Flavor, Meal, Tastes }
+import ./referee { lines_of }
 import ./seats { PlayerCount }
 
 // Each player's client has the number of their seat. All but `odd_one` have the same tastes.
@@ -251,4 +252,46 @@ test "when a turn runs out, the next mover isn't waited for if they've gone" {
   var party = party_with(5)
   for step in [Step.all_vote(0b11), :leave(1), :time_up] { party.step(step) }
   expect party.turn() == (1, none)
+}
+
+fn Party.read_by(edit self, seat: Seat) -> Text {
+  @take_mail().filter(letter => letter.to == ClientId(seat)).map(letter => letter.text).join("\n")
+}
+
+// Only the hall gives out a token, to the player who has just sat down.
+test "a table never tells anyone a token" (players: PlayerCount, steps: List<Step>) {
+  var party = party_with(players)
+  for step in [Step.leave(1), :pry(0), :rejoin(1), :rejoin(2)] + steps { party.step(step) }
+  expect not party.take_mail().any(letter => letter.text.contains("token"))
+}
+
+test "a player who has left still scores, and gives up their seat when the game ends" {
+  var party = party_with(4)
+  party.step(:leave(0))
+  for _ in 0..7 { party.step(:all_vote(0)) }
+
+  week = party.read_by(3)
+  expect week.count("-- The count --") == 7
+  expect lines_of(week).has("Total 22 22 22 22") and week.contains("Best fed: p0, p1, p2, p3!")
+  expect party.names() == ["p1", "p2", "p3"]
+  expect party.rejoin(ClientId(0), "token0") fails :bad_token
+}
+
+test "a vote still counts after its player has left" {
+  var party = party_with(3)
+  for step in [Step.vote(2, :b), :leave(2), :vote(0, :a), :vote(1, :b)] { party.step(step) }
+  expect party.read_by(0).contains("(1 for a, 2 for b)")
+}
+
+test "any seat can talk, try its own move out of turn, and see its own vote" {
+  (seat, side) = (each(0..7), each(Side.all))
+  var party = party_with(7)
+  _ = party.take_mail()
+  party.act(ClientId(seat), :say("Soup?"))
+  expect party.read_by(0) == "<p{seat}> Soup?"
+  party.act(ClientId(seat), :preview(:sprout(seat + 1)))
+  expect party.read_by(seat).contains("h8 p{seat}")
+  party.act(ClientId(seat), :vote(side))
+  party.act(ClientId(seat), :look)
+  expect party.read_by(seat).contains("You've voted {side.name}.")
 }
