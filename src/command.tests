@@ -3,6 +3,7 @@ expect parse("JOIN\tAnn ") == :join("ann", "lunch")
 expect parse("join ann Cave2") == :join("ann", "cave2")
 expect parse("join") fails :join_usage
 expect parse("join ann: x") fails :bad_name
+expect parse(each("join ann ca:ve", "join ann {"a".repeat(17)}")) fails :bad_name
 expect parse("join {"a".repeat(16)}") == :join("a".repeat(16), "lunch")
 expect parse("join {"a".repeat(17)}") fails :bad_name
 expect parse(" Say  Crème brûlée, Bob?") == :at_table(:say("Crème brûlée, Bob?"))

@@ -42,3 +42,12 @@ test "nothing is kept of a connection or a table that has closed" {
 
   expect shared_state.read(SharedHall, hall => hall.clients.size() + hall.parties.size()) == 0
 }
+
+test "a client may fall 64 KB behind, and no further" {
+  client = connect()
+  send(client, "join ann")
+  _ = receive(client)
+  speech = "x".repeat(1024 - "<ann> \n".size)
+  for _ in 0..66 { send(client, "say {speech}") }
+  expect receive(client) == "{"<ann> {speech}\n".repeat(64)}! You fell too far behind.\n"
+}

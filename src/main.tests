@@ -53,6 +53,16 @@ test "leaving, quitting and hanging up each free the name" with scenarios {
   })
 }
 
+test "anyone can read the rules and quit, seated or not" with scenarios {
+  is_seated = each(false, true)
+  with_server(() => {
+    if is_seated { seat(["ann"]) }
+    expect send("ann", "rules").contains("VOTING  Everyone secretly picks")
+    reply = write_bytes("ann", "quit\n", 1s)
+    expect reply.bytes() == "Goodbye.\n" and reply.is_closed()
+  })
+}
+
 test "of players who ask for a name at once, one gets it" with scenarios {
   with_server(() => {
     replies = simulate(only: [], () => tasks.map_index(3, i => send("client{i}", "join ann")))
@@ -83,9 +93,22 @@ test "only a seated player may stay silent" with scenarios {
   with_server(() => {
     seat(["ann"])
     _ = send("lurker", "help")
-    wait(301s)
+    wait(298s)
+    expect receive("lurker") == ""
+    wait(3s)
     expect receive("lurker") == "! You were silent for too long.\n"
     expect send("ann", "look") == "At the table: ann.\n"
+  })
+}
+
+test "even a seated player has only five minutes to finish a line" with scenarios {
+  with_server(() => {
+    seat(["ann", "bob"])
+    _ = write_bytes("ann", "say I was about to", 200ms)
+    wait(298s)
+    expect receive("bob") == ""
+    wait(3s)
+    expect receive("bob") == "ann leaves.\n"
   })
 }
 
@@ -121,7 +144,10 @@ test "a game starts with three players, and then nobody can join" with scenarios
   with_server(() => {
     seat(["ann", "bob"])
     expect send("ann", "start") == "! A game needs at least three players.\n"
-    expect send("ann", "vote a") == "! The game hasn't started.\n"
+    for line in ["vote a", "pass", "try pass"] {
+      expect send("ann", line) == "! The game hasn't started.\n"
+    }
+
     seat(["cy"])
     expect send("cy", "start").contains("Your secret tastes: ")
     expect send("cy", "start") == "! The game has already started.\n"
