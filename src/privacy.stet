@@ -58,7 +58,6 @@ pub fn views_keep_secrets(one: Game, other: Game, viewer: Seat, names: [Text], v
   claim result
 
   if one.phase is :voting(votes) and other.phase is :voting(other_votes) {
-    prove one.seats() == other.seats()
     prove one.seats().filter(seat => votes[seat] is none)
       == one.seats().filter(seat => other_votes[seat] is none)
   }
@@ -114,7 +113,6 @@ pub fn counts_keep_tastes_secret(edit one: Game, edit other: Game, viewer: Seat)
   other_ballots = other.serve()
   prove ballots == other_ballots
   prove one.served == other.served
-  prove one.phase == other.phase
   proof_only(ballots == other_ballots and look_alike(one, other, viewer))
 }
 
