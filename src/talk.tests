@@ -161,7 +161,11 @@ fn Week.eat(edit self, votes: [Bool?]) -> List<Int> {
 fn Week.move(edit self, mover: Int, turn: Turn) -> Bool {
   name = copy @players[mover].name
   for seat in 0..@players.size {
-    if seat != mover { @players[seat].hears(["Waiting for {name} to move."]) }
+    if seat == mover { continue }
+    edit bystander = @players[seat]
+    bystander.hears(["Waiting for {name} to move."])
+    bystander.send("pass")
+    bystander.hears(["! It isn't your move. The losers of each vote move, one at a time."])
   }
 
   @shows_menu(mover, "Your move: sprout HEAD, graft HEAD PLACE, or pass.")
