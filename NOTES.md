@@ -15,9 +15,10 @@ SPEC.md leaves these open. Each is followed by what the program does today.
 2. Voting for a dish never makes it lose, and a dish that everyone votes for is served.
 3. My power is exactly the number of voting combinations in which I'd change the result.
 4. No graft or sprout detaches a head, takes one from its owner or forms a loop.
-5. Only a player who lost the vote changes the hydra: once, in their turn, with a head of their own.
-6. My score is what the dishes that were served are worth to my tastes.
+5. Only a player who lost the vote changes the hydra: once, in their turn, with a head of their own. A legal move is always accepted, and puts the head where it was asked to go.
+6. My score is what the dishes that were served are worth to my tastes, and the top score wins.
 7. Nobody is shown my tastes before the game ends, or my vote before the count.
+8. Nobody takes my seat without my token, which can't be guessed and is shown only to me.
 
 ## Other rules that players would notice
 - Names of players and tables are 1 to 16 ASCII letters or digits, and are put in lower case.
@@ -27,7 +28,8 @@ SPEC.md leaves these open. Each is followed by what the program does today.
 - Losers with equal power move in the order of their oldest heads. They can see the next day's dishes, and nobody moves after the last lunch.
 - Players with the same top score share the win.
 - The heads of a player who doesn't vote go for dish a, and that player gets no move.
-- A game doesn't wait for a player who has left. Their heads stay on, and still score. A table closes, with its game, once all its players have left.
+- A game doesn't wait for a player who has left. Their heads stay on and still score, a vote that they had cast still counts, and their seat is given up when the game ends. A table closes, with its game, once all its players have left.
+- The clock starts afresh for each day's vote and each loser's move, and for nothing else.
 - Rejoining closes any other connection that has the seat. A wrong token ends the connection.
 - Any other refused command gets a line that begins with `!`, and the connection stays open. A line of over 1,024 bytes ends it, and so do 64 KB of unsent output, and five minutes' silence when unseated or in the middle of a line.
 - After a burst of 30 lines, a connection is slowed to ten a second.
