@@ -52,9 +52,13 @@ pub fn Model.graft(edit self, head: Int, onto: Int) -> Bool {
 // `votes` has true for each player who votes for dish b.
 pub fn Model.votes_for_b(self, part: Int, votes: [Bool]) -> Bool {
   if part > 0 { return votes[@owners[part - 1]] }
-  cast = @branches(part).map(branch => @votes_for_b(branch, votes))
+  branches = @branches(part)
+  cast = branches.map(branch => @votes_for_b(branch, votes))
   lead = cast.sum(is_b => if is_b { 1 } else { -1 })
-  if lead != 0 { lead > 0 } else { @votes_for_b(@oldest_branch(part), votes) }
+  if lead != 0 { return lead > 0 }
+
+  // Counting the oldest branch again would take exponential time on a neck of tied forks.
+  cast[branches.find(@oldest_branch(part)) else panic("the branch is on another fork")]
 }
 
 // Walks down from each head, oldest first, until one of them reaches the fork.
