@@ -404,3 +404,36 @@ test "a player who stops reading is dropped, and delays nobody" with scenarios {
     expect receive("ann") == "bob leaves.\n"
   })
 }
+
+// Reads without a pause until `time` is up, or the connection is closed.
+fn send_and_listen(connection: Str, lines: Str, time: Duration) -> Text {
+  write_bytes_until(connection, lines, time, _ => false).bytes().utf8_lossy()
+}
+
+fn speeches(count: Size, size: Size = 1000) -> Text { "say {"x".repeat(size)}\n".repeat(count) }
+
+test "a player can't flood a rival off the table by rejoining for new bursts" with scenarios {
+  with_server(() => {
+    rejoin = start_game_with_token()
+    _ = tasks.map_index(6, i => {
+      wait(50ms * i)
+      send_and_listen("phone{i}", "{rejoin}\n{speeches(29)}", 200ms)
+    })
+
+    heard = send("bob", "vote a")
+    expect not heard.last_bytes(40).contains("too far behind") and heard.contains("Your vote is a.")
+  })
+}
+
+test "a player who's being slowed isn't dropped when three rivals talk at once" with scenarios {
+  names = ["ann", "bob", "cy", "dee"]
+  with_server(() => {
+    seat(names)
+    heard = tasks.map(names, name => {
+      if name != "ann" { wait(150ms) }
+      send_and_listen(name, if name == "ann" { "look\n".repeat(40) } else { speeches(29) }, 5s)
+    })
+
+    for text in heard { expect text.count("x\n") == 3 * 29 }
+  })
+}
