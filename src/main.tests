@@ -437,3 +437,41 @@ test "a player who's being slowed isn't dropped when three rivals talk at once" 
     for text in heard { expect text.count("x\n") == 3 * 29 }
   })
 }
+
+// A rival talks on the connection that they have, on a new one, or as a newcomer who then leaves.
+type Entrance = stay | rejoin | drop_in
+type Rival = Int where 0 <= it < 6
+type Rant { rival: Rival, entrance: Entrance, start_ms: u8, is_terse: Bool }
+type Uproar = List<Rant> where it.size <= 16
+
+fn Rant.deliver(self, number: Int, rejoins: [Text]) {
+  rival = @rival % rejoins.size
+  words = speeches(28, if @is_terse { 1 } else { 1020 })
+  wait(1ms * @start_ms)
+  _ = match @entrance {
+    :stay => send_and_listen("rival{rival}", words, 0s)
+    :rejoin => send_and_listen("new{number}", "{rejoins[rival]}\n{words}", 0s)
+    :drop_in => send_and_listen("new{number}", "join new{number}\n{words}leave\n", 0s)
+  }
+}
+
+test "whatever rivals do, a player is sent at most 32 KB at once, and then 64 KB a second" (
+  last_rival: Rival,
+  is_playing: Bool,
+  uproar: Uproar,
+  ticks: u8,
+) with scenarios {
+  with_server(() => {
+    rejoins = List.filled_by(last_rival + 1, rival => seat_with_token("rival{rival}"))
+    seat(["ann"])
+    if is_playing { _ = send("ann", "start") }
+
+    time = 4ms * ticks
+    (heard, _) = tasks.all(
+      () => send_and_listen("ann", "", time),
+      () => tasks.map_index(uproar.size, at => uproar[at].deliver(at, rejoins)),
+    )
+    expect heard.size <= (32 << 10) + 64 * time.ms()
+    expect send("ann", "say Still here.").contains("<ann> Still here.\n")
+  })
+}
