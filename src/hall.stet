@@ -53,6 +53,19 @@ pub fn Hall.disconnect(edit self, edit tx: Tx, client: ClientId) {
   @clients.remove(client)
 }
 
+// Returns false if the command has to wait, because the others at its table have heard enough from
+// that seat for now.
+pub fn Hall.take_airtime(edit self, client: ClientId, command: Command) -> Bool {
+  table_name = match command {
+    :join(_, wanted) | :rejoin(wanted, _) if not @is_seated(client) => wanted
+    :at_table(_) => @table_of(client)
+    else => return true
+  }
+
+  edit party = @parties.get_to_edit(table_name) else return true
+  party.take_airtime(client, command)
+}
+
 pub fn Hall.run(edit self, edit tx: Tx, client: ClientId, command: Command) {
   // A seat's token is 16 random bytes that were drawn for it, and nothing else.
   claim before Party.join(_, _, _, token) {

@@ -1,7 +1,8 @@
 // The players at one table. A party does no input or output: it leaves mail for the hall to
 // deliver.
+import rate_limit { Bucket, BucketLimit }
 import sha256
-import ./command { Action }
+import ./command { Action, Command }
 import ./game { Game }
 import ./menu
 import ./move { Move }
@@ -10,6 +11,13 @@ import ./seats { Seat, max_players, min_players }
 import ./views
 import ./voting { Ballots, Side }
 
+// The bytes that one seat may have each of the others sent, by talking or by coming and going. All
+// seven bursts together have to fit well within an outbox.
+const airtime_limit = BucketLimit { n: 10 << 10, per: 1s, burst: 4 << 10 }
+
+// This covers the news of a player's arrival, and of their leaving.
+const arrival_size = 256
+
 pub type ClientId = distinct Int
 pub data Letter { to: ClientId, text: Text }
 
@@ -17,20 +25,41 @@ pub data Letter { to: ClientId, text: Text }
 // their token may take the seat.
 type Member { name: Text, token: Text, client: ClientId? }
 
-// A game is put away as soon as it's over.
+// A game is put away as soon as it's over. Each seat's `airtime` stays with the table, so nobody
+// gets more by reconnecting.
 pub type Party {
   turn_time: Duration,
+  airtime: [Bucket; max_players],
   members: List<Member> = [],
   game: Game? = none,
   turn_began: MonotonicTime? = none,
   mail: List<Letter> = [],
 }
 
-pub fn Party.new(turn_time: Duration) -> Party { Party { turn_time } }
+pub fn Party.new(turn_time: Duration) -> Party {
+  Party { turn_time, airtime: [Bucket.full(airtime_limit, Clock.monotonic()); max_players] }
+}
 
 pub fn Party.take_mail(edit self) -> List<Letter> { replace(edit @mail, []) }
 
 pub fn Party.is_deserted(self) -> Bool { @members.all(member => member.client is none) }
+
+// Returns false if the command has to wait. Votes and moves never do.
+pub fn Party.take_airtime(edit self, client: ClientId, command: Command) -> Bool {
+  (wanted, size) = match command {
+    :join(_, _) => (Seat.of(@members.size), arrival_size)
+    :rejoin(_, token) => (@seat_kept_for(token), arrival_size)
+    :at_table(:say(message)) => (some(@seat_of(client)), @speech(@seat_of(client), message).size)
+    else => return true
+  }
+
+  seat = wanted else return true  // The command will be refused.
+  decision = @airtime[seat].try_take_many(airtime_limit, Clock.monotonic(), size) catch _ {
+    panic("a line is longer than a burst")
+  }
+
+  decision is :allowed
+}
 
 pub fn Party.join(edit self, client: ClientId, name: Str, token: Str) {
   claim @members
@@ -53,8 +82,7 @@ pub fn Party.rejoin(edit self, client: ClientId, token: Str) -> ClientId? {
     @members[seat] == member or (member.token == token and @members[seat].client == client)
   }
 
-  seat = @members.find_where(member => sha256.constant_time_eq(member.token, token))
-    else fail Refusal.bad_token
+  seat = @seat_kept_for(token) else fail Refusal.bad_token
   displaced = replace(edit @members[seat].client, client)
   @announce("{@members[seat].name} is back.")
   @tell(seat, @overview(seat))
@@ -86,7 +114,7 @@ pub fn Party.act(edit self, client: ClientId, action: Action) {
   seat = @seat_of(client)
   match action {
     :look => @tell(seat, @overview(seat))
-    :say(message) => @announce("<{@members[seat].name}> {message}")
+    :say(message) => @announce(@speech(seat, message))
     :start => @start()
     :vote(side) => @vote(seat, side)
     :move(move) => @move(seat, move)
@@ -199,6 +227,8 @@ fn Party.overview(self, seat: Seat) -> Text {
   views.overview(game, @names(), seat)
 }
 
+fn Party.speech(self, seat: Seat, message: Str) -> Text { "<{@members[seat].name}> {message}" }
+
 fn Party.roll_call(self) -> Text { "At the table: {@names().join(", ")}." }
 
 fn Party.start_hint(self) -> Text {
@@ -209,6 +239,10 @@ fn Party.start_hint(self) -> Text {
 
 fn Party.seat_of(self, client: ClientId) -> Seat {
   @members.find_where(member => member.client == client) else panic("the client sits elsewhere")
+}
+
+fn Party.seat_kept_for(self, token: Str) -> Seat? {
+  Seat(try @members.find_where(member => sha256.constant_time_eq(member.token, token)))
 }
 
 fn Party.names(self) -> List<Text> { @members.map(member => member.name) }

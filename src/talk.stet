@@ -13,8 +13,11 @@ const max_line_size = 1024
 // How long a client may stay silent before sitting down, or in the middle of a line.
 const patience = 5m
 
-// Faster lines are slowed down, so that one player's chatter can't overflow the others' outboxes.
+// Faster lines are slowed down, so that one connection can't keep the server busy.
 const pace = rate_limit.BucketLimit { n: 10, per: 1s, burst: 30 }
+
+// How long a line waits before it asks for airtime again.
+const retry_delay = 100ms
 
 pub const options: listener.Options = listener.Options {
   idle_timeout: patience,
@@ -42,17 +45,19 @@ pub fn handle_connection(edit connection: listener.Connection) {
 
     line = next_line(edit connection, visit.client) else continue
     keep_pace(edit connection, edit allowance)
-    run_line(visit.client, line)
+    while not try_line(visit.client, line) { pause(edit connection, retry_delay) }
   }
 }
 
 fn keep_pace(edit connection: listener.Connection, edit allowance: rate_limit.Bucket) {
   while allowance.try_take(pace, Clock.monotonic()) is :wait(delay) {
-    connection.flush()
-    if listener.is_draining() or tasks.sleep(delay) is not :woke {
-      fail listener.EndReason.draining
-    }
+    pause(edit connection, delay)
   }
+}
+
+fn pause(edit connection: listener.Connection, delay: Duration) {
+  connection.flush()
+  if listener.is_draining() or tasks.sleep(delay) is not :woke { fail listener.EndReason.draining }
 }
 
 // Returns none if there's output to send before a line has arrived.
@@ -69,12 +74,16 @@ fn next_line(edit connection: listener.Connection, client: ClientId) -> List<u8>
   )
 }
 
-fn run_line(client: ClientId, line: [u8]) {
-  shared_state.change(
-    SharedHall,
-    (hall, tx) => hall.run(edit tx, client, command.parse(line)),
-  ) catch refusal {
+// Runs the line or refuses it. Returns false if it has to wait for airtime.
+fn try_line(client: ClientId, line: [u8]) -> Bool {
+  shared_state.change(SharedHall, (hall, tx) => {
+    parsed = command.parse(line)
+    has_airtime = hall.take_airtime(client, parsed)
+    if has_airtime { hall.run(edit tx, client, parsed) }
+    has_airtime
+  }) catch refusal {
     shared_state.change(SharedHall, (hall, tx) => hall.refuse(edit tx, client, refusal))
+    true
   }
 }
 

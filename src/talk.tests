@@ -19,12 +19,16 @@ type Player {
   points: List<Int> = [],
 }
 
+fn visitor(name: Str) -> Player {
+  Player { name, client: shared_state.change(SharedHall, (hall, tx) => hall.connect(edit tx)) }
+}
+
 fn Player.fetch(edit self) {
   outbox = shared_state.change(SharedHall, (hall, _) => hall.take_outbox(@client))
   @unread.append(lines_of(outbox.text))
 }
 
-fn Player.send(edit self, line: Str) { run_line(@client, line) }
+fn Player.send(edit self, line: Str) { expect try_line(@client, line) }
 
 fn Player.hears(edit self, lines: [Text]) {
   @fetch()
@@ -54,11 +58,7 @@ fn Week.all_hear(edit self, lines: [Text]) {
 
 // The seats and the tastes are random, so they're read from what the players are told.
 fn start_week(count: PlayerCount) -> Week {
-  var players = List.filled_by(count, number => Player {
-    name: "p{number}",
-    client: shared_state.change(SharedHall, (hall, tx) => hall.connect(edit tx)),
-  })
-
+  var players = List.filled_by(count, number => visitor("p{number}"))
   for edit player in players { player.send("join {player.name}") }
   for edit player in players {
     player.fetch()
@@ -267,4 +267,40 @@ test "so is every line of a busy week, at each size of table" {
   }
 
   play_week(each(3..=7), plans)
+}
+
+test "a seat that has used its airtime can still vote, and holds up nobody else's talk" {
+  var week = start_week(3)
+  _ = tasks.sleep(1s)  // Sitting down used some.
+  speech = "say {"x".repeat(1024 - "<p0> ".size)}"
+  for edit player in week.players {
+    for _ in 0..4 { player.send(speech) }
+    expect not try_line(player.client, "say x")
+    player.send("vote a")
+  }
+
+  _ = tasks.sleep(retry_delay)
+  week.players[0].send(speech)
+  expect not try_line(week.players[0].client, "say x")
+}
+
+test "coming and going uses airtime too, and a refused attempt uses none" {
+  var players = List.filled_by(6, number => visitor("{number}".repeat(16)))
+  for edit player in players { player.send("join {player.name}") }
+  for edit player in players { player.fetch() }
+  rejoin = players[1].unread.filter_map(line => line.cut_text("type: ").1)[0]
+  lines: List<Text> = if each(true, false) { [rejoin] } else { ["join {"z".repeat(16)}", "leave"] }
+  players[0].unread.clear()
+  _ = tasks.sleep(1s)
+
+  var pest = visitor("pest")
+  for _ in 0..20 { pest.send("join {players[0].name}") }
+  for _ in 0..16 {
+    for line in lines { pest.send(line) }
+    pest = visitor("pest")
+  }
+
+  expect not try_line(pest.client, lines[0])
+  players[0].fetch()
+  expect players[0].unread.sum(line => line.size + 1) <= 4 << 10
 }
