@@ -475,3 +475,13 @@ test "whatever rivals do, a player is sent at most 32 KB at once, and then 64 KB
     expect send("ann", "say Still here.").contains("<ann> Still here.\n")
   })
 }
+
+test "a connection that has lost its seat can't take it back as it closes" with scenarios {
+  with_server(() => {
+    rejoin = start_game_with_token()
+    _ = send_and_listen("ann", "{rejoin}\n".repeat(40), 50ms)  // The last of these are slowed.
+    _ = send("phone", rejoin)
+    expect receive("bob") == "ann is back.\n"
+    expect send("phone", "vote a").starts_with("ann has voted.")
+  })
+}
