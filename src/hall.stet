@@ -72,6 +72,9 @@ pub fn Hall.run(edit self, edit tx: Tx, client: ClientId, command: Command) {
     last Random.bytes returned secret and secret.size == 16 and token == codec.hex(secret)
   }
 
+  // A client that has been sent its last words can't change anything.
+  claim if (old @clients).at(client).outbox.is_last { identical(self, old self) }
+
   match command {
     :nothing => {}
     :help => @tell(edit tx, client, help.commands)
