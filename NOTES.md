@@ -30,7 +30,7 @@ SPEC.md leaves these open. Each is followed by what the program does today.
 - The heads of a player who doesn't vote go for dish a, and that player gets no move.
 - A game doesn't wait for a player who has left. Their heads stay on and still score, a vote that they had cast still counts, and their seat is given up when the game ends. A table closes, with its game, once all its players have left.
 - The clock starts afresh for each day's vote and each loser's move, and for nothing else.
-- Rejoining closes any other connection that has the seat. A wrong token ends the connection.
+- Rejoining closes any other connection that has the seat, and drops its waiting lines. A wrong token ends the connection.
 - Any other refused command gets a line that begins with `!`, and the connection stays open. A line of over 1,024 bytes ends it, and so do 64 KB of unsent output, and five minutes' silence when unseated or in the middle of a line.
 - After a burst of 30 lines, a connection is slowed to ten a second.
 - After a burst of 4 KB, a seat's talk is slowed to 10 KB a second, whichever connection it comes from. Joining or rejoining counts as 256 bytes of it. Nothing is lost, and a vote or a move only waits for its connection's earlier lines.

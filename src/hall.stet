@@ -75,6 +75,7 @@ pub fn Hall.run(edit self, edit tx: Tx, client: ClientId, command: Command) {
   // A client that has been sent its last words can't change anything.
   claim if (old @clients).at(client).outbox.is_last { identical(self, old self) }
 
+  if @clients.at(client).outbox.is_last { return }
   match command {
     :nothing => {}
     :help => @tell(edit tx, client, help.commands)
@@ -165,5 +166,6 @@ pub fn output_signal(client: ClientId) -> tasks.Notify { output_added.derive(Int
 pub fn Hall.has_output(self, client: ClientId) -> Bool { @clients.at(client).outbox.text != "" }
 
 pub fn Hall.take_outbox(edit self, client: ClientId) -> Outbox {
-  replace(edit @clients.at_to_edit(client).outbox, Outbox {})
+  edit outbox = @clients.at_to_edit(client).outbox
+  Outbox { text: replace(edit outbox.text, ""), is_last: outbox.is_last }
 }
