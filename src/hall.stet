@@ -1,12 +1,12 @@
 // The state that all connections share: who sits at which table, and what each has yet to be sent.
 // A change runs on a draft, so a command that's refused or panics leaves everything as it was.
-import codec
 import shared_state { SharedState, Table, Tx, Visitor }
 import tasks
 import ./command { Command }
 import ./help
 import ./party { ClientId, Party }
 import ./refusal { Refusal }
+import ./token { Token }
 
 // A client that falls further behind than this is disconnected.
 pub const max_outbox_size = 64 << 10
@@ -67,9 +67,9 @@ pub fn Hall.take_airtime(edit self, client: ClientId, command: Command) -> Bool 
 }
 
 pub fn Hall.run(edit self, edit tx: Tx, client: ClientId, command: Command) {
-  // A seat's token is 16 random bytes that were drawn for it, and nothing else.
+  // A seat's token was drawn for it.
   claim before Party.join(_, _, _, token) {
-    last Random.bytes returned secret and secret.size == 16 and token == codec.hex(secret)
+    last Token.draw returned drawn and token.text == drawn.text
   }
 
   // A client that has been sent its last words can't change anything.
@@ -100,9 +100,9 @@ fn Hall.table_of(self, client: ClientId) -> Text {
 
 fn Hall.join(edit self, edit tx: Tx, client: ClientId, name: Str, table_name: Str) {
   if @is_seated(client) { fail Refusal.already_seated }
-  token = codec.hex(Random.bytes(16))
+  token = Token.draw()
   @parties.get_or_insert(table_name, Party(@turn_time)).join(client, name, token)
-  @tell(edit tx, client, "If you're cut off in a game, type: rejoin {table_name} {token}")
+  @tell(edit tx, client, "If you're cut off in a game, type: rejoin {table_name} {token.text}")
   @clients.at_to_edit(client).table_name = table_name
   @deliver_mail(edit tx, table_name)
 }

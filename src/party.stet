@@ -8,6 +8,7 @@ import ./menu
 import ./move { Move }
 import ./refusal { Refusal }
 import ./seats { Seat, max_players, min_players }
+import ./token { Token }
 import ./views
 import ./voting { Ballots, Side }
 
@@ -23,7 +24,7 @@ pub data Letter { to: ClientId, text: Text }
 
 // A member who leaves during a game keeps their seat until it ends, but has no client. Whoever has
 // their token may take the seat.
-type Member { name: Text, token: Text, client: ClientId? }
+type Member { name: Text, token: Token, client: ClientId? }
 
 // A game is put away as soon as it's over. Each seat's `airtime` stays with the table, so nobody
 // gets more by reconnecting.
@@ -61,7 +62,7 @@ pub fn Party.take_airtime(edit self, client: ClientId, command: Command) -> Bool
   decision is :allowed
 }
 
-pub fn Party.join(edit self, client: ClientId, name: Str, token: Str) {
+pub fn Party.join(edit self, client: ClientId, name: Str, token: Token) {
   claim @members
     == if succeeds { old @members + [Member { name, token, client }] } else { old @members }
 
@@ -75,11 +76,15 @@ pub fn Party.join(edit self, client: ClientId, name: Str, token: Str) {
 
 // Returns the client that loses the seat, since a dead connection may still look open.
 pub fn Party.rejoin(edit self, client: ClientId, token: Str) -> ClientId? {
-  claim succeeds == (old @members).any(member => member.token == token)
+  claim succeeds == (old @members).any(member => member.token.text == token)
+  claim if succeeds {
+    @members.any(member => member.token.text == token and member.client == client)
+  }
 
-  // No seat changes hands without its token.
+  // No seat changes hands without its token, and nothing else about a seat changes.
   claim @members.size == old @members.size and every seat, member in old @members {
-    @members[seat] == member or (member.token == token and @members[seat].client == client)
+    @members[seat] == member
+      or (member.token.text == token and @members[seat] == Member { ..member, client })
   }
 
   seat = @seat_kept_for(token) else fail Refusal.bad_token
@@ -242,7 +247,7 @@ fn Party.seat_of(self, client: ClientId) -> Seat {
 }
 
 fn Party.seat_kept_for(self, token: Str) -> Seat? {
-  Seat(try @members.find_where(member => sha256.constant_time_eq(member.token, token)))
+  Seat(try @members.find_where(member => sha256.constant_time_eq(member.token.text, token)))
 }
 
 fn Party.names(self) -> List<Text> { @members.map(member => member.name) }

@@ -3,10 +3,15 @@ import ./menu { Dish, Flavor, Meal, Tastes }
 import ./referee { lines_of }
 import ./seats { PlayerCount }
 
+fn token_for(seat: Int) -> Token {
+  Random.bytes.answer_next(List.filled(16, u8(seat)))
+  Token.draw()
+}
+
 // Each player's client has the number of their seat. All but `odd_one` have the same tastes.
 fn party_with(players: PlayerCount, odd_one: Seat = 0, odd_tastes: [Flavor] = Flavor.all) -> Party {
   var party = Party(2m)
-  for seat in 0..players { party.join(ClientId(seat), "p{seat}", "token{seat}") }
+  for seat in 0..players { party.join(ClientId(seat), "p{seat}", token_for(seat)) }
   var tastes = List.filled(players, Tastes { worst_first: copy Flavor.all[..] })
   tastes[odd_one] = Tastes { worst_first: odd_tastes }
   party.begin(Game(tastes, List.filled_by(7, day => Meal {
@@ -21,7 +26,7 @@ fn party_with(players: PlayerCount, odd_one: Seat = 0, odd_tastes: [Flavor] = Fl
 fn deals(players: PlayerCount, count: Size) -> List<Party> {
   List.filled_by(count, _ => {
     var party = Party(2m)
-    for seat in 0..players { party.join(ClientId(seat), "p{seat}", "token{seat}") }
+    for seat in 0..players { party.join(ClientId(seat), "p{seat}", token_for(seat)) }
     party.act(ClientId(0), :start)
     party
   })
@@ -33,7 +38,7 @@ test "whenever a player joined, they may get any seat, and keep their name and t
   for party in deals(players, 120) {
     for seat, member in party.members {
       number = Int(member.client else panic("a player lost their connection"))
-      expect member.name == "p{number}" and member.token == "token{number}"
+      expect member.name == "p{number}" and member.token == token_for(number)
       places.add((member.name, seat))
     }
   }
@@ -104,7 +109,7 @@ fn Party.step(edit self, step: Step) {
     :leave(seat) => @leave(@members.get(seat)?.client else return)
     // The hall closes a table as soon as it's deserted, so nobody can come back to one.
     :rejoin(seat) => if seat < @members.size and not @is_deserted() {
-      _ = @rejoin(ClientId(seat), "token{seat}")
+      _ = @rejoin(ClientId(seat), token_for(seat).text)
     }
     :time_up => @call_time()
   }
@@ -262,7 +267,23 @@ fn Party.read_by(edit self, seat: Seat) -> Text {
 test "a table never tells anyone a token" (players: PlayerCount, steps: List<Step>) {
   var party = party_with(players)
   for step in [Step.leave(1), :pry(0), :rejoin(1), :rejoin(2)] + steps { party.step(step) }
-  expect not party.take_mail().any(letter => letter.text.contains("token"))
+  mail = party.take_mail().map(letter => letter.text).join("\n")
+  for seat in 0..players {
+    expect not mail.contains(token_for(seat).text.first_bytes(5))
+  }
+}
+
+test "a player keeps their token through a game, and when others leave" (
+  players: PlayerCount,
+  steps: List<Step>,
+) {
+  var party = party_with(players)
+  for step in steps { party.step(step) }
+  while party.game is not none { party.step(:time_up) }
+  party.leave(party.members.first()?.client else return)
+  for member in party.members {
+    expect member.client.map(client => token_for(Int(client))) == member.token
+  }
 }
 
 test "a player who has left still scores, and gives up their seat when the game ends" {
@@ -274,7 +295,7 @@ test "a player who has left still scores, and gives up their seat when the game 
   expect week.count("-- The count --") == 7
   expect lines_of(week).has("Total 22 22 22 22") and week.contains("Best fed: p0, p1, p2, p3!")
   expect party.names() == ["p1", "p2", "p3"]
-  expect party.rejoin(ClientId(0), "token0") fails :bad_token
+  expect party.rejoin(ClientId(0), token_for(0).text) fails :bad_token
 }
 
 test "a vote still counts after its player has left" {
