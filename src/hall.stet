@@ -72,6 +72,10 @@ pub fn Hall.run(edit self, edit tx: Tx, client: ClientId, command: Command) {
     last Token.draw returned drawn and token.text == drawn.text
   }
 
+  // A command is carried out for the client that sent it, and as it was sent.
+  claim before Party.act(_, actor, action) { actor == client and command == :at_table(action) }
+  claim before Party.leave(_, leaver) { leaver == client }
+
   // A client that has been sent its last words can't change anything.
   claim if (old @clients).at(client).outbox.is_last { identical(self, old self) }
 

@@ -63,6 +63,10 @@ pub fn Party.take_airtime(edit self, client: ClientId, command: Command) -> Bool
 }
 
 pub fn Party.join(edit self, client: ClientId, name: Str, token: Token) {
+  claim succeeds
+    == (old @game is none
+      and old @members.size < 7
+      and (old @members).all(member => member.name != name))
   claim @members
     == if succeeds { old @members + [Member { name, token, client }] } else { old @members }
 
