@@ -1,9 +1,16 @@
 // Real voting power, found by trying every combination of votes. There are at most 128.
 import ./neck { Branch }
 import ./seats { PlayerCount, Seat }
-import ./voting { Ballots, rightful_vote, switched, vote_of }
+import ./voting { Ballots, choice, rightful_vote, switched, vote_of }
 
 pub fn combination_count(players: PlayerCount) -> Int { 1 << players }
+
+// The 2^n numbers that are tried all differ in some player's vote, so each combination of n votes
+// is counted exactly once.
+pub proof fn combinations_differ(players: PlayerCount, one: Ballots, other: Ballots) {
+  require one < other < 1 << players
+  claim not every seat in 0..players { choice(one, seat) == choice(other, seat) }
+}
 
 pub spec fn changes_result(neck: Branch, ballots: Ballots, seat: Seat) -> Bool {
   rightful_vote(neck, ballots) != rightful_vote(neck, switched(ballots, seat))
