@@ -9,6 +9,10 @@ SPEC.md leaves these open. Each is followed by what the program does today.
 - **Where do the halves of a split head go?** On a new fork, where the head was, so a sprout only pays off after a later graft. If both stayed on the old fork, sprouting would nearly always beat grafting, and the neck would never branch.
 - **May one player hold all the power?** Yes, until the losers graft it away. With three players it's common, since the only other possibility is that all three are equal.
 - **Are scores public?** Only when the game ends, since a meal's points would give away secret tastes.
+- **Does someone who didn't vote get a move when dish a loses?** No, though their heads go for dish a, and SPEC.md says that heads that lose may move.
+- **Does a player who has left still have power?** It's shown as if they could vote either way, since they may rejoin. Counting their heads as fixed on dish a would change everyone's figures.
+- **Should a game wait for a player who's cut off?** It doesn't, so a dropped connection can cost a vote or a move at once. The alternative is to wait out the turn, unless they typed `leave` or `quit`.
+- **What of a vote that arrives just after the count?** If nobody has a move, the next day has begun, and it's taken as a vote on dishes that the player hasn't yet seen. The alternative is a short pause between days.
 
 ## Rules that must always hold
 1. Each fork casts exactly one vote: that of most of its direct branches, or in a tie, that of the oldest.
@@ -19,6 +23,7 @@ SPEC.md leaves these open. Each is followed by what the program does today.
 6. My score is what the dishes that were served are worth to my tastes, and the top score wins.
 7. Nobody is shown my tastes before the game ends, or my vote before the count.
 8. Nobody takes my seat without my token, which can't be guessed and is shown only to me.
+9. Whatever my rivals do, their talk and their comings and goings send me at most 32 KB at once, and then 64 KB a second.
 
 ## Other rules that players would notice
 - Names of players and tables are 1 to 16 ASCII letters or digits, and are put in lower case.
@@ -27,7 +32,6 @@ SPEC.md leaves these open. Each is followed by what the program does today.
 - A head can't be grafted onto itself or onto the fork that it's already on. A fork that's left with one branch straightens, and its number isn't used again.
 - Losers with equal power move in the order of their oldest heads. They can see the next day's dishes, and nobody moves after the last lunch.
 - Players with the same top score share the win.
-- The heads of a player who doesn't vote go for dish a, and that player gets no move.
 - A game doesn't wait for a player who has left. Their heads stay on and still score, a vote that they had cast still counts, and their seat is given up when the game ends. A table closes, with its game, once all its players have left.
 - The clock starts afresh for each day's vote and each loser's move, and for nothing else.
 - Rejoining closes any other connection that has the seat, and drops its waiting lines. A wrong token ends the connection.
