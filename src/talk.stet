@@ -76,6 +76,8 @@ fn next_line(edit connection: listener.Connection, client: ClientId) -> List<u8>
 
 // Runs the line or refuses it. Returns false if it has to wait for airtime.
 fn try_line(client: ClientId, line: [u8]) -> Bool {
+  require line.size <= max_line_size  // So it fits in a burst of airtime.
+
   shared_state.change(SharedHall, (hall, tx) => {
     parsed = command.parse(line)
     has_airtime = hall.take_airtime(client, parsed)
