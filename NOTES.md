@@ -3,14 +3,7 @@
 ## Open questions
 SPEC.md leaves these open. Each is followed by what the program does today.
 
-- **What makes a branch "the oldest"?** A branch is as old as the oldest head on it, and a head keeps its age when it's grafted. So in a fork of two, the older branch always decides.
-- **Does a player vote once, or once for each head?** Once, and all their heads follow.
-- **Which combinations does power count?** All 2^n ways that n players can vote, shown as "4 of 8". Counting only the others' votes would halve both numbers.
-- **Where do the halves of a split head go?** On a new fork, where the head was, so a sprout only pays off after a later graft. If both stayed on the old fork, sprouting would nearly always beat grafting, and the neck would never branch.
-- **May one player hold all the power?** Yes, until the losers graft it away. With three players it's common, since the only other possibility is that all three are equal.
-- **Are scores public?** Only when the game ends, since a meal's points would give away secret tastes.
 - **Does someone who didn't vote get a move when dish a loses?** No, though their heads go for dish a, and SPEC.md says that heads that lose may move.
-- **Does a player who has left still have power?** It's shown as if they could vote either way, since they may rejoin. Counting their heads as fixed on dish a would change everyone's figures.
 - **Should a game wait for a player who's cut off?** It doesn't, so a dropped connection can cost a vote or a move at once. The alternative is to wait out the turn, unless they typed `leave` or `quit`.
 - **What of a vote that arrives just after the count?** If nobody has a move, the next day has begun, and it's taken as a vote on dishes that the player hasn't yet seen. The alternative is a short pause between days.
 
@@ -29,9 +22,14 @@ SPEC.md leaves these open. Each is followed by what the program does today.
 - Names of players and tables are 1 to 16 ASCII letters or digits, and are put in lower case.
 - Anyone at a table may start its game. Seats, and so the heads' ages, are then drawn at random.
 - The hydra starts as one fork with a head for each player. No dish is offered twice in a game.
+- A branch is as old as the oldest head on it, and a head keeps its age when it's grafted. So in a fork of two, the older branch always decides.
+- A player votes once, and all their heads follow.
+- Power counts all 2^n ways that n players can vote. That includes a player who has left, as if they could vote either way.
+- One player may hold all the power, until the losers graft it away.
+- The halves of a split head go on a new fork, where the head was.
 - A head can't be grafted onto itself or onto the fork that it's already on. A fork that's left with one branch straightens, and its number isn't used again.
 - Losers with equal power move in the order of their oldest heads. They can see the next day's dishes, and nobody moves after the last lunch.
-- Players with the same top score share the win.
+- Scores are only made public when the game ends. Players with the same top score share the win.
 - A game doesn't wait for a player who has left. Their heads stay on and still score, a vote that they had cast still counts, and their seat is given up when the game ends. A table closes, with its game, once all its players have left.
 - The clock starts afresh for each day's vote and each loser's move, and for nothing else.
 - Rejoining closes any other connection that has the seat, and drops its waiting lines. A wrong token ends the connection.
