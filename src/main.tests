@@ -485,3 +485,35 @@ test "a connection that has lost its seat can't take it back as it closes" with 
     expect send("phone", "vote a").starts_with("ann has voted.")
   })
 }
+
+fn with_ten_second_turns(scenario: fn()) {
+  scenarios.run(main, settings: ["--listen", "127.0.0.1:8090", "--turn-time", "10s"], scenario)
+}
+
+// Returns the label of the player's oldest head.
+fn head_of(name: Str) -> Text {
+  board = send(name, "look")
+  ["h1", "h2", "h3"].first_where(head => board.contains("{head} {name}")) else panic("no head")
+}
+
+test "a player who runs out of time gets a move if their heads lose" with scenarios {
+  with_ten_second_turns(() => {
+    start_game()
+    head = head_of("cy")
+    for name in ["ann", "bob"] { _ = send(name, "vote b") }
+    wait(11s)
+    count = receive("cy")
+    expect count.contains("Time's up.\n-- The count --") and count.contains("Losers to move: cy.")
+    expect send("cy", "sprout {head}").starts_with("cy splits {head} in two.\n\n== Tuesday")
+  })
+}
+
+test "a player who runs out of time gets no move if their heads win" with scenarios {
+  with_ten_second_turns(() => {
+    start_game()
+    for name in ["ann", "bob"] { _ = send(name, "vote a") }
+    wait(11s)
+    count = receive("cy")
+    expect count.contains("== Tuesday") and not count.contains("Losers to move")
+  })
+}
