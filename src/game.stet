@@ -111,11 +111,12 @@ pub fn Game.serve(edit self) -> Ballots {
     every seat: Seat { choice(result, seat) == (votes[seat] else :a) }
   }
 
-  // Unless that was the last meal, each loser gets one move, and nobody else gets any.
-  claim if old @phase is :voting(votes) and @phase is not :over {
-    every seat in 0..@players {
+  // Unless that was the last meal, each player whose heads lost gets one move, and nobody else gets
+  // any.
+  claim if @served.size < @meals.size {
+    every seat: Seat {
       moves_due(@phase, seat)
-        == Int(votes[seat] is some(side) and side != rightful_vote(@hydra.neck, result))
+        == Int(seat < @players and choice(result, seat) != rightful_vote(@hydra.neck, result))
     }
   }
 

@@ -151,7 +151,7 @@ fn Week.eat(edit self, votes: [Bool?]) -> List<Int> {
   }
 
   if @served.size == 7 { return [] }
-  losers = List.filled_by(votes.size, seat => Int(seat)).filter(seat => votes[seat] == (not is_b))
+  losers = List.filled_by(votes.size, seat => Int(seat)).filter(seat => cast[seat] != is_b)
   movers = losers.sorted_by(seat => (-@model.power(votes.size, seat), seat))
   if not movers.is_empty() { @all_hear(["Losers to move: {@list(movers)}."]) }
   movers
