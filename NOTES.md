@@ -3,7 +3,6 @@
 ## Open questions
 SPEC.md leaves these open. Each is followed by what the program does today.
 
-- **Does someone who didn't vote get a move when dish a loses?** No, though their heads go for dish a, and SPEC.md says that heads that lose may move.
 - **Should a game wait for a player who's cut off?** It doesn't, so a dropped connection can cost a vote or a move at once. The alternative is to wait out the turn, unless they typed `leave` or `quit`.
 - **What of a vote that arrives just after the count?** If nobody has a move, the next day has begun, and it's taken as a vote on dishes that the player hasn't yet seen. The alternative is a short pause between days.
 
@@ -12,7 +11,7 @@ SPEC.md leaves these open. Each is followed by what the program does today.
 2. Voting for a dish never makes it lose, and a dish that everyone votes for is served.
 3. My power is exactly the number of voting combinations in which I'd change the result.
 4. No graft or sprout detaches a head, takes one from its owner or forms a loop.
-5. Only a player who lost the vote changes the hydra: once, in their turn, with a head of their own. A legal move is always accepted, and puts the head where it was asked to go.
+5. After every lunch but the last, exactly the players whose heads lost get a move, one each, whether or not they voted. Nobody else changes the hydra, and they do so in their turn, with a head of their own. A legal move is always accepted, and puts the head where it was asked to go.
 6. My score is what the dishes that were served are worth to my tastes, and the top score wins.
 7. Nobody is shown my tastes before the game ends, or my vote before the count.
 8. Nobody takes my seat without my token, which can't be guessed and is shown only to me.
@@ -30,7 +29,7 @@ SPEC.md leaves these open. Each is followed by what the program does today.
 - A head can't be grafted onto itself or onto the fork that it's already on. A fork that's left with one branch straightens, and its number isn't used again.
 - Losers with equal power move in the order of their oldest heads. They can see the next day's dishes, and nobody moves after the last lunch.
 - Scores are only made public when the game ends. Players with the same top score share the win.
-- A game doesn't wait for a player who has left. Their heads stay on and still score, a vote that they had cast still counts, and their seat is given up when the game ends. A table closes, with its game, once all its players have left.
+- A game doesn't wait for a player who has left. Their heads stay on and still score, a vote that they had cast still counts, they pass at once when their move comes, and their seat is given up when the game ends. A table closes, with its game, once all its players have left.
 - The clock starts afresh for each day's vote and each loser's move, and for nothing else.
 - Rejoining closes any other connection that has the seat, and drops its waiting lines. A wrong token ends the connection.
 - Any other refused command gets a line that begins with `!`, and the connection stays open. A line of over 1,024 bytes ends it, and so do 64 KB of unsent output, and five minutes' silence when unseated or in the middle of a line.

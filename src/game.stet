@@ -138,7 +138,7 @@ pub fn Game.serve(edit self) -> Ballots {
   :voting(votes) = @phase else panic("there's no vote to count")
   ballots = ballots_from(votes)
   winner = vote_of(@hydra.neck, ballots)
-  movers = strongest_first(voters_for(votes, winner.other()), @hydra, @players)
+  movers = strongest_first(seats_for(winner.other(), ballots, @players), @hydra, @players)
   @served.push(@next_meal().dish(winner))
   @phase = if @served.size == @meals.size { :over } else { phase_for(movers) }
   ballots
@@ -180,22 +180,26 @@ fn strongest_first(losers: [Seat], hydra: Hydra, players: PlayerCount) -> List<S
   losers.sorted_by(seat => -power_of(hydra.neck, players, seat))
 }
 
-fn voters_for(votes: Votes, side: Side) -> List<Seat> {
-  claim every seat: Seat { result.count_of(seat) == Int(votes[seat] == side) }
+// The players whose heads went for `side`.
+fn seats_for(side: Side, ballots: Ballots, players: PlayerCount) -> List<Seat> {
+  claim every seat: Seat {
+    result.count_of(seat) == Int(seat < players and choice(ballots, seat) == side)
+  }
+
   claim every at, later in result {
     every earlier in result[..at] { earlier < later }
   }
 
-  var voters = List<Seat>()
-  for seat, vote in votes {
-    invariant every voter: Seat {
-      voters.count_of(voter) == Int(voter < seat and votes[voter] == side)
+  var seats = List<Seat>()
+  for seat in 0..players {
+    invariant every other: Seat {
+      seats.count_of(other) == Int(other < seat and choice(ballots, other) == side)
     }
 
-    if vote == side { voters.push(seat) }
+    if choice(ballots, seat) == side { seats.push(seat) }
   }
 
-  voters
+  seats
 }
 
 // The heads of a player who didn't vote go for dish a.

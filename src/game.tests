@@ -36,12 +36,13 @@ test "a player's last vote is the one that counts" {
   expect game.served == [:snails]
 }
 
-test "a missing vote counts for dish a, and earns no move" {
+test "a missing vote counts for dish a, and earns a move if that loses" {
   var game = game_of(3)
   game.dine("-bb")
-  expect game.phase == :voting(no_votes)
+  expect game.phase == :moving([0])
+  game.move(0, :pass)
   game.dine("--b")
-  expect game.served == [:snails, :hero]
+  expect game.served == [:snails, :hero] and game.phase == :moving([2])
 }
 
 test "only a loser moves, once, in turn, and with their own head" {
