@@ -517,3 +517,19 @@ test "a player who runs out of time gets no move if their heads win" with scenar
     expect count.contains("== Tuesday") and not count.contains("Losers to move")
   })
 }
+
+test "the table doesn't say that it's waiting for a player who has left" with scenarios {
+  way = each("leave", "quit")
+  with_ten_second_turns(() => {
+    start_game()
+    _ = send("bob", way)
+    _ = send("cy", "vote b")
+    expect receive("ann") == "bob leaves.\ncy has voted. Waiting for ann to vote.\n"
+    expect send("cy", "look").ends_with("You've voted b. Waiting for ann to vote.\n")
+
+    reply = send("ann", "vote b")
+    expect reply.starts_with("ann has voted.\n") and reply.contains("-- The count --")
+    expect reply.contains("Losers to move: bob.\nbob passes.\n\n== Tuesday")
+    expect not (reply + receive("cy")).contains("Waiting for")
+  })
+}
