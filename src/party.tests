@@ -316,3 +316,43 @@ test "any seat can talk, try its own move out of turn, and see its own vote" {
   party.act(ClientId(seat), :look)
   expect party.read_by(seat).contains("You've voted {side.name}.")
 }
+
+// The names in each "Waiting for" sentence.
+fn names_awaited(text: Str) -> List<List<Text>> {
+  text.split_text("Waiting for").list()[1..].map(rest => {
+    rest.cut_text(" to ").0.trim().split_text(", ").map(name => "{name}")
+  })
+}
+
+fn expect_true_waiting(players: PlayerCount, steps: [Step]) {
+  var party = party_with(players), staying = party.names()
+  for step in steps {
+    if step is :leave(seat) { staying.retain(name => name != "p{seat}") }
+    if step is :rejoin(seat) and not staying.is_empty() { staying.push("p{seat}") }
+    party.step(step)
+    for letter in party.take_mail() {
+      for names in names_awaited(letter.text) { expect names.all(name => staying.has(name)) }
+    }
+
+    // A look names all the rest, unless it asks for the viewer's own vote or move.
+    game = party.game else return
+    due = game.awaited().map(seat => "p{seat}").filter(name => staying.has(name))
+    for seat in game.seats() {
+      if not staying.has("p{seat}") or due.has("p{seat}") { continue }
+      party.step(:look(seat))
+      expect names_awaited(party.read_by(seat)) == [due]
+    }
+  }
+}
+
+test "the table says that it's waiting for just those who have yet to act, and haven't left" (
+  players: PlayerCount,
+  steps: List<Step>,
+) {
+  expect_true_waiting(players, steps)
+}
+
+test "a player who has left is named for neither a vote nor a move, until they're back" {
+  day: List<Step> = [:vote(2, :b), :vote(3, :b), :vote(4, :b), :vote(0, :a), :sprout]
+  expect_true_waiting(5, [Step.leave(1)] + day + [:rejoin(1)] + day)
+}
