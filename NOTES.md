@@ -30,6 +30,7 @@ SPEC.md leaves these open. Each is followed by what the program does today.
 - Losers with equal power move in the order of their oldest heads. They can see the next day's dishes, and nobody moves after the last lunch.
 - Scores are only made public when the game ends. Players with the same top score share the win.
 - A game doesn't wait for a player who has left. Their heads stay on and still score, a vote that they had cast still counts, they pass at once when their move comes, and their seat is given up when the game ends. A table closes, with its game, once all its players have left.
+- No `Waiting for` sentence names a player who has left. With nobody to name, it's left out.
 - The clock starts afresh for each day's vote and each loser's move, and for nothing else.
 - Rejoining closes any other connection that has the seat, and drops its waiting lines. A wrong token ends the connection.
 - Any other refused command gets a line that begins with `!`, and the connection stays open. A line of over 1,024 bytes ends it, and so do 64 KB of unsent output, and five minutes' silence when unseated or in the middle of a line.

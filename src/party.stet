@@ -165,7 +165,7 @@ fn Party.vote(edit self, seat: Seat, side: Side) {
   edit game = @game else fail Refusal.not_started
   is_first_vote = game.awaited().has(seat)
   game.vote(seat, side)
-  if is_first_vote { @announce(views.vote_cast(game, @names(), seat)) }
+  if is_first_vote { @announce(views.vote_cast(game, @names(), @gone(), seat)) }
   @tell(seat, "Your vote is {side.name}.")
 }
 
@@ -209,17 +209,18 @@ fn Party.report_lunch(edit self, ballots: Ballots) {
 
 fn Party.open_turn(edit self) {
   game = @game else panic("there's no game")
-  names = @names()
+  (names, gone) = (@names(), @gone())
   @turn_began = if game.phase is :over { none } else { Clock.monotonic() }
   match game.phase {
     :voting(_) => {
       @announce("\n{views.heading(game)}\n{views.board(game, names)}")
-      for seat in game.seats() { @tell(seat, views.prompt(game, names, seat)) }
+      for seat in game.seats() { @tell(seat, views.prompt(game, names, gone, seat)) }
     }
     :moving(movers) => {
-      @tell(movers[0], views.prompt(game, names, movers[0]))
+      @tell(movers[0], views.prompt(game, names, gone, movers[0]))
+      waiting = views.waiting_for(game, names, gone) else return
       for seat in game.seats() {
-        if seat != movers[0] { @tell(seat, views.waiting_for(game, names)) }
+        if seat != movers[0] { @tell(seat, waiting) }
       }
     }
     :over => {
@@ -233,7 +234,7 @@ fn Party.open_turn(edit self) {
 
 fn Party.overview(self, seat: Seat) -> Text {
   game = @game else return @roll_call()
-  views.overview(game, @names(), seat)
+  views.overview(game, @names(), @gone(), seat)
 }
 
 fn Party.speech(self, seat: Seat, message: Str) -> Text { "<{@members[seat].name}> {message}" }
@@ -255,6 +256,10 @@ fn Party.seat_kept_for(self, token: Str) -> Seat? {
 }
 
 fn Party.names(self) -> List<Text> { @members.map(member => member.name) }
+
+fn Party.gone(self) -> List<Seat> {
+  List.filled_by(@members.size, seat => Seat(seat)).filter(seat => @members[seat].client is none)
+}
 
 fn Party.tell(edit self, seat: Seat, text: Str) {
   if @members[seat].client is some(to) { @mail.push(Letter { to, text }) }

@@ -36,7 +36,7 @@ pub type View =
 
 type Outcome = shown(Text) | refused(Refusal)
 
-fn outcome_of(view: View, game: Game, names: [Text], viewer: Seat) -> Outcome {
+fn outcome_of(view: View, game: Game, names: [Text], gone: [Seat], viewer: Seat) -> Outcome {
   :shown(match view {
     :heading => views.heading(game)
     :board => views.board(game, names)
@@ -44,16 +44,22 @@ fn outcome_of(view: View, game: Game, names: [Text], viewer: Seat) -> Outcome {
       return :refused(refusal)
     }
     :tastes => views.tastes(game, viewer)
-    :overview => views.overview(game, names, viewer)
-    :prompt => views.prompt(game, names, viewer)
-    :waiting_for => views.waiting_for(game, names)
-    :vote_cast(voter) => views.vote_cast(game, names, voter)
+    :overview => views.overview(game, names, gone, viewer)
+    :prompt => views.prompt(game, names, gone, viewer)
+    :waiting_for => views.waiting_for(game, names, gone) else ""
+    :vote_cast(voter) => views.vote_cast(game, names, gone, voter)
     :lunch(ballots) => views.lunch(game, names, viewer, ballots)
   })
 }
 
-pub fn views_keep_secrets(one: Game, other: Game, viewer: Seat, names: [Text], view: View) -> Bool
-    fails nothing {
+pub fn views_keep_secrets(
+  one: Game,
+  other: Game,
+  viewer: Seat,
+  names: [Text],
+  gone: [Seat],
+  view: View,
+) -> Bool fails nothing {
   proved require look_alike(one, other, viewer)
   claim result
 
@@ -63,7 +69,7 @@ pub fn views_keep_secrets(one: Game, other: Game, viewer: Seat, names: [Text], v
   }
 
   prove one.awaited() == other.awaited()
-  outcome_of(view, one, names, viewer) == outcome_of(view, other, names, viewer)
+  outcome_of(view, one, names, gone, viewer) == outcome_of(view, other, names, gone, viewer)
 }
 
 // The rest shows that games which look alike go on doing so, and refuse the same commands. So a

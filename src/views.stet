@@ -1,4 +1,5 @@
-// What players are told about a game. A view that takes a `viewer` is for that player alone.
+// What players are told about a game. A view that takes a `viewer` is for that player alone, and
+// `gone` has the seats of the players who have left.
 import unicode
 import ./drawing
 import ./game { Game }
@@ -35,21 +36,20 @@ pub fn tastes(game: Game, viewer: Seat) -> Text {
 
 fn score(game: Game, viewer: Seat) -> Text { "Your score is {game.score(viewer)}." }
 
-pub fn overview(game: Game, names: [Text], viewer: Seat) -> Text {
-  [board(game, names), tastes(game, viewer), score(game, viewer), prompt(game, names, viewer)].join(
-    "\n"
-  )
+pub fn overview(game: Game, names: [Text], gone: [Seat], viewer: Seat) -> Text {
+  request = prompt(game, names, gone, viewer)
+  [board(game, names), tastes(game, viewer), score(game, viewer), request].join("\n")
 }
 
 // What the game is waiting for, under the dishes that are at stake.
-pub fn prompt(game: Game, names: [Text], viewer: Seat) -> Text {
+pub fn prompt(game: Game, names: [Text], gone: [Seat], viewer: Seat) -> Text {
   request = match game.phase {
     :voting(votes) => match votes[viewer] {
-      some(side) => "You've voted {side.name}. {waiting_for(game, names)}"
+      some(side) => and_waiting("You've voted {side.name}.", game, names, gone)
       none => "Type vote a or vote b."
     }
     :moving(movers) if movers[0] == viewer => "Your move: sprout HEAD, graft HEAD PLACE, or pass."
-    :moving(_) => waiting_for(game, names)
+    :moving(_) => waiting_for(game, names, gone) else ""
     :over => panic("a finished game waits for nothing")
   }
 
@@ -72,14 +72,21 @@ fn dishes(game: Game, viewer: Seat) -> Text {
   unicode.format_table(rows, [])
 }
 
-pub fn waiting_for(game: Game, names: [Text]) -> Text {
+// Returns none if there's nobody to name.
+pub fn waiting_for(game: Game, names: [Text], gone: [Seat]) -> Text? {
+  awaited = game.awaited().filter(seat => not gone.has(seat))
+  if awaited.is_empty() { return none }
   verb = if game.phase is :moving(_) { "move" } else { "vote" }
-  "Waiting for {list_names(game.awaited(), names)} to {verb}."
+  "Waiting for {list_names(awaited, names)} to {verb}."
 }
 
-pub fn vote_cast(game: Game, names: [Text], voter: Seat) -> Text {
-  news = "{names[voter]} has voted."
-  if game.awaited().is_empty() { news } else { "{news} {waiting_for(game, names)}" }
+fn and_waiting(news: Str, game: Game, names: [Text], gone: [Seat]) -> Text {
+  waiting = waiting_for(game, names, gone) else return news
+  "{news} {waiting}"
+}
+
+pub fn vote_cast(game: Game, names: [Text], gone: [Seat], voter: Seat) -> Text {
+  and_waiting("{names[voter]} has voted.", game, names, gone)
 }
 
 // The count for the meal that has just been served.

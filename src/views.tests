@@ -32,13 +32,13 @@ test "a loser sees the count, and then the next day's dishes" {
     The hydra eats the snails in the shell, worth 1 to you. Your score is 1.
     Losers to move: ann.
     """
-  expect prompt(game, players, 0) == """
+  expect prompt(game, players, [], 0) == """
     Tuesday's menu:
       a  gingerbread hero     spicy, sweet    worth 9 to you
       b  snails in the shell  crunchy, slimy  worth 1 to you
     Your move: sprout HEAD, graft HEAD PLACE, or pass.
     """
-  expect prompt(game, players, 1).ends_with("worth 9 to you\nWaiting for ann to move.")
+  expect prompt(game, players, [], 1).ends_with("worth 9 to you\nWaiting for ann to move.")
 }
 
 test "the bill scores every meal, and names all who share the win" {
