@@ -533,3 +533,16 @@ test "the table doesn't say that it's waiting for a player who has left" with sc
     expect not (reply + receive("cy")).contains("Waiting for")
   })
 }
+
+test "a vote that comes just after the count says that it's for the next day" with scenarios {
+  with_ten_second_turns(() => {
+    start_game()
+    for name in ["ann", "bob"] { _ = send(name, "vote a") }
+    dishes = send("cy", "vote a").cut_text("Tuesday's menu:\n").1 else panic("Tuesday didn't begin")
+    titles = dishes.lines()[..2].map(row => row["  a  ".size..].cut_text("  ").0)
+
+    expect send("cy", "vote b").ends_with("\nYour vote is b: {titles[1]}, on Tuesday.\n")
+    expect send("cy", "vote a") == "Your vote is a: {titles[0]}, on Tuesday.\n"
+    expect not receive("ann").contains("on Tuesday")
+  })
+}
