@@ -129,7 +129,8 @@ fn Week.vote(edit self, plans: [Plan]) -> List<Bool?> {
       awaited = List.filled_by(plans.size, each => Int(each)).filter(each => votes[each] is none)
       waiting = if awaited.is_empty() { "" } else { " Waiting for {@list(awaited)} to vote." }
       if is_news { @all_hear(["{@players[seat].name} has voted.{waiting}"]) }
-      @players[seat].hears(["Your vote is {side}."])
+      dish = @meals[@served.size][Int(side == "b")]
+      @players[seat].hears(["Your vote is {side}: {dish.title}, on {days[@served.size]}."])
     }
   }
 
