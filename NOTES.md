@@ -4,7 +4,6 @@
 SPEC.md leaves these open. Each is followed by what the program does today.
 
 - **Should a game wait for a player who's cut off?** It doesn't, so a dropped connection can cost a vote or a move at once. The alternative is to wait out the turn, unless they typed `leave` or `quit`.
-- **What of a vote that arrives just after the count?** If nobody has a move, the next day has begun, and it's taken as a vote on dishes that the player hasn't yet seen. The alternative is a short pause between days.
 
 ## Rules that must always hold
 1. Each fork casts exactly one vote: that of most of its direct branches, or in a tie, that of the oldest.

@@ -421,7 +421,7 @@ test "a player can't flood a rival off the table by rejoining for new bursts" wi
     })
 
     heard = send("bob", "vote a")
-    expect not heard.last_bytes(40).contains("too far behind") and heard.contains("Your vote is a.")
+    expect not heard.last_bytes(40).contains("too far behind") and heard.contains("Your vote is a:")
   })
 }
 

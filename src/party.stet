@@ -165,8 +165,9 @@ fn Party.vote(edit self, seat: Seat, side: Side) {
   edit game = @game else fail Refusal.not_started
   is_first_vote = game.awaited().has(seat)
   game.vote(seat, side)
+  reply = views.vote_taken(game, side)
   if is_first_vote { @announce(views.vote_cast(game, @names(), @gone(), seat)) }
-  @tell(seat, "Your vote is {side.name}.")
+  @tell(seat, reply)
 }
 
 fn Party.move(edit self, seat: Seat, move: Move) {

@@ -32,6 +32,7 @@ pub type View =
   | prompt
   | waiting_for
   | vote_cast(voter: Seat)
+  | vote_taken(Side)
   | lunch(Ballots)
 
 type Outcome = shown(Text) | refused(Refusal)
@@ -48,6 +49,7 @@ fn outcome_of(view: View, game: Game, names: [Text], gone: [Seat], viewer: Seat)
     :prompt => views.prompt(game, names, gone, viewer)
     :waiting_for => views.waiting_for(game, names, gone) else ""
     :vote_cast(voter) => views.vote_cast(game, names, gone, voter)
+    :vote_taken(side) => views.vote_taken(game, side)
     :lunch(ballots) => views.lunch(game, names, viewer, ballots)
   })
 }

@@ -89,6 +89,11 @@ pub fn vote_cast(game: Game, names: [Text], gone: [Seat], voter: Seat) -> Text {
   and_waiting("{names[voter]} has voted.", game, names, gone)
 }
 
+// Names the day, since a vote that's sent just too late for one count goes to the next.
+pub fn vote_taken(game: Game, side: Side) -> Text {
+  "Your vote is {side.name}: {game.next_meal().dish(side).title}, on {days[game.served.size]}."
+}
+
 // The count for the meal that has just been served.
 pub fn lunch(game: Game, names: [Text], viewer: Seat, ballots: Ballots) -> Text {
   dish = game.served.last() else panic("nothing has been served")
