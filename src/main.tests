@@ -546,3 +546,79 @@ test "a vote that comes just after the count says that it's for the next day" wi
     expect not receive("ann").contains("on Tuesday")
   })
 }
+
+// Starts a game, and returns the commands that take the seats of ann, bob and cy back.
+fn start_game_with_tokens() -> List<Text> {
+  rejoins = trio.map(name => seat_with_token(name))
+  _ = send("ann", "start")
+  for name in trio { _ = receive(name) }
+  rejoins
+}
+
+test "a game waits for the vote and the move of a player who's cut off" with scenarios {
+  with_ten_second_turns(() => {
+    rejoin = start_game_with_tokens()[2]
+    head = head_of("cy")
+    for name in ["ann", "bob"] { _ = send(name, "vote a") }
+    _ = receive("ann")
+    close("cy")
+    wait(2s)
+    for name in ["ann", "bob"] { expect receive(name) == "cy is cut off.\n" }
+    expect send("cy", rejoin).contains("Monday's menu:")
+    count = send("cy", "vote b")
+    expect count.contains("(2 for a, 1 for b)") and count.contains("Losers to move: cy.")
+
+    _ = receive("ann")
+    close("cy")
+    wait(2s)
+    expect receive("ann") == "cy is cut off.\n"
+    expect send("cy", rejoin).ends_with("Your move: sprout HEAD, graft HEAD PLACE, or pass.\n")
+    expect send("cy", "sprout {head}").starts_with("cy splits {head} in two.\n\n== Tuesday")
+  })
+}
+
+test "a player who's been cut off for a turn time leaves, and may still rejoin" with scenarios {
+  with_ten_second_turns(() => {
+    rejoin = start_game_with_tokens()[2]
+    for name in ["ann", "bob"] { _ = send(name, "vote b") }
+    wait(5s)  // The reads so far took most of a second.
+    close("cy")
+    cut = checkpoint()
+    expect receive("ann").ends_with("cy is cut off.\n")
+
+    count = write_bytes("ann", "", 6s).bytes().utf8_lossy()
+    expect count.starts_with("Time's up.\n") and count.contains("(1 for a, 2 for b)")
+    expect count.ends_with("Waiting for cy to move.\n")
+
+    // A read returns 100 ms after its text has arrived.
+    expect write_bytes("ann", "", 10s).bytes().starts_with("cy leaves.\ncy passes.\n\n== Tuesday")
+    expect 10_000 <= checkpoint().at - cut.at - 100 <= 11_000
+
+    _ = send("ann", "vote a")
+    expect send("bob", "vote a").contains("(3 for a, 0 for b)")
+    expect send("cy", rejoin).contains("Wednesday's menu:")
+  })
+}
+
+test "a game outlasts a cut of all its players" with scenarios {
+  with_ten_second_turns(() => {
+    rejoin = start_game_with_tokens()[0]
+    _ = send("ann", "vote b")
+    before = send("ann", "look")
+    expect before.contains("Monday's menu:") and before.contains("You've voted b.")
+    for name in trio { close(name) }
+    wait(3s)
+    expect send("ann", rejoin).ends_with("ann is back.\n{before}")
+  })
+}
+
+test "a table closes if none of its players comes back" with scenarios {
+  with_ten_second_turns(() => {
+    rejoin = start_game_with_tokens()[0]
+    _ = send("ann", "vote b")
+    for name in trio { close(name) }
+    wait(15s)
+    expect send("ann", rejoin).ends_with("is kept for that token.\n")
+    expect send("dee", "join dee").contains("At the table: dee.")
+  })
+}
