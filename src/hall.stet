@@ -3,6 +3,7 @@
 import shared_state { SharedState, Table, Tx, Visitor }
 import tasks
 import ./command { Command }
+import ./game { Game }
 import ./help
 import ./party { ClientId, Party }
 import ./refusal { Refusal }
@@ -48,6 +49,9 @@ pub fn Hall.connect(edit self, edit tx: Tx) -> ClientId {
 
 // This is a cleanup, which may be run twice.
 pub fn Hall.disconnect(edit self, edit tx: Tx, client: ClientId) {
+  // A dropped connection never brings on a count, or passes for anyone.
+  claim Game.serve never called and Game.move never called
+
   if not @clients.has(client) { return }
   if @clients.at(client).table_name is some(table_name) { @leave(edit tx, client, table_name) }
   @clients.remove(client)

@@ -1,0 +1,242 @@
+// Has players come and go during a game, and predicts the news from a plain model of who's waited
+// for, and how long. Every move is a pass and the tables are odd, so a simple majority decides.
+import shared_state
+import tasks
+import ./command { parse }
+import ./hall { SharedHall }
+import ./menu { days }
+import ./party { ClientId }
+import ./referee { letter, lines_of }
+
+const turn_seconds = 10
+
+with SharedHall = hall.new(1s * turn_seconds)
+
+fn connect() -> ClientId {
+  shared_state.change(SharedHall, (hall, tx) => hall.connect(edit tx))
+}
+
+fn disconnect(client: ClientId) {
+  shared_state.change(SharedHall, (hall, tx) => hall.disconnect(edit tx, client))
+}
+
+fn send(client: ClientId, line: Str) {
+  shared_state.change(SharedHall, (hall, tx) => hall.run(edit tx, client, parse(line)))
+}
+
+fn receive(client: ClientId) -> List<Text> {
+  lines_of(shared_state.change(SharedHall, (hall, _) => hall.take_outbox(client)).text)
+}
+
+fn is_news(line: Str) -> Bool {
+  [" is cut off.", " is back.", " leaves.", " passes.", "Time's up.", " for b)", " =="].any(
+    ending => line.ends_with(ending)
+  ) or line.starts_with("Losers")
+}
+
+// The model's times are in seconds from the start of the game.
+type Standing = here | cut_off(at: Int) | left
+
+type Guest {
+  name: Text,
+  client: ClientId,
+  rejoin: Text,
+  standing: Standing = :here,
+  is_for_b: Bool? = none,
+}
+
+// `news` is what everyone who's here has yet to read.
+type Sitting {
+  guests: List<Guest>,
+  now: Int = 0,
+  turn_began: Int = 0,
+  day: Int = 0,
+  movers: List<Int> = [],
+  news: List<Text> = [],
+}
+
+fn start_sitting(count: Size) -> Sitting {
+  var guests = List.filled_by(count, number => {
+    client = connect()
+    send(client, "join p{number}")
+    rejoin = receive(client).filter_map(line => line.cut_text("type: ").1.map(rest => "{rest}"))[0]
+    Guest { name: "p{number}", client, rejoin }
+  })
+
+  send(guests[0].client, "start")
+  board = guests.map(guest => receive(guest.client))[0].filter(line => line.contains("- h"))
+  guests.sort_by(guest => board.find_where(line => line.ends_with(guest.name)) else 0)
+  Sitting { guests }
+}
+
+fn Sitting.is_over(self) -> Bool { @day == 7 or @guests.all(guest => guest.standing == :left) }
+
+fn Sitting.end_turn(edit self) {
+  if @movers.is_empty() {
+    @count_votes()
+  } else {
+    @news.push("{@guests[@movers.remove(0)].name} passes.")
+  }
+
+  @turn_began = @now
+  if @day == 7 {
+    @news.push("== The bill ==")
+  } else if @movers.is_empty() {
+    @news.push("== {days[@day]}, lunch {@day + 1} of 7 ==")
+  }
+}
+
+fn Sitting.count_votes(edit self) {
+  for_b = @guests.count(guest => guest.is_for_b == true)
+  has_b_won = 2 * for_b > @guests.size
+  @news.push("f1 {letter(has_b_won)} ({@guests.size - for_b} for a, {for_b} for b)")
+  @day += 1
+  for seat in 0..@guests.size {
+    if (@guests[seat].is_for_b.take() else false) != has_b_won and @day < 7 { @movers.push(seat) }
+  }
+
+  losers = @movers.map(seat => @guests[seat].name).join(", ")
+  if losers != "" { @news.push("Losers to move: {losers}.") }
+}
+
+fn Sitting.is_waiting(self) -> Bool {
+  if @movers.first() is some(mover) { return @guests[mover].standing != :left }
+  @guests.any(guest => guest.is_for_b is none and guest.standing != :left)
+}
+
+fn Sitting.move_on(edit self) {
+  while not @is_over() and not @is_waiting() { @end_turn() }
+}
+
+fn Sitting.mark(edit self, seat: Int, standing: Standing, news: Str) {
+  @guests[seat].standing = standing
+  @news.push("{@guests[seat].name} {news}")
+  @move_on()
+}
+
+// The timekeeper may be late, and then it has to catch up on each second in order.
+fn Sitting.wait(edit self, seconds: Int) {
+  _ = tasks.sleep(1s * seconds)
+  now = Clock.monotonic()
+  for table_name in shared_state.read(SharedHall, hall => hall.overdue_tables(now)) {
+    shared_state.change(SharedHall, (hall, tx) => hall.call_time(edit tx, table_name))
+  }
+
+  @now += seconds
+  for second in @now - seconds..=@now {
+    if not @is_over() and second == @turn_began + turn_seconds {
+      @news.push("Time's up.")
+      @end_turn()
+      @move_on()
+    }
+
+    for seat in 0..@guests.size {
+      if not @is_over() and @guests[seat].standing == :cut_off(second - turn_seconds) {
+        @mark(seat, :left, "leaves.")
+      }
+    }
+  }
+}
+
+type Deed = vote_a | vote_b | pass | drop | leave | quit | rejoin
+
+// Skips a deed that the player is in no position to do.
+fn Sitting.act(edit self, seat: Int, deed: Deed) {
+  client = @guests[seat].client
+  if @is_over() or (deed != :rejoin and @guests[seat].standing != :here) { return }
+  match deed {
+    :vote_a | :vote_b => if @movers.is_empty() {
+      send(client, "vote {letter(deed == :vote_b)}")
+      @guests[seat].is_for_b = deed == :vote_b
+      @move_on()
+    }
+    :pass => if @movers.first() == seat {
+      send(client, "pass")
+      @end_turn()
+      @move_on()
+    }
+    :drop => {
+      disconnect(client)
+      @mark(seat, :cut_off(@now), "is cut off.")
+    }
+    :leave | :quit => {
+      send(client, deed.name)
+      disconnect(client)
+      @mark(seat, :left, "leaves.")
+    }
+    :rejoin => {
+      @guests[seat].client = connect()
+      send(@guests[seat].client, @guests[seat].rejoin)
+      disconnect(client)  // This may have been open until now.
+      @mark(seat, :here, "is back.")
+    }
+  }
+}
+
+fn Sitting.expect_news(edit self) {
+  for guest in @guests {
+    if guest.standing == :here { expect receive(guest.client).filter(is_news) == @news }
+  }
+
+  @news.clear()
+}
+
+// Once the game has ended, seats are only kept for those who are here.
+fn Sitting.expect_seats(self) {
+  for guest in @guests {
+    if guest.standing == :here { continue }
+    expect send(connect(), guest.rejoin) fails :bad_token
+  }
+}
+
+type Chair = Int where 0 <= it < 5
+type Pause = Int where 1 <= it <= 12
+type Event = one(Chair, Deed) | all(Deed) | pause(Pause)
+
+// Each player's deed comes in a second of its own. The game is then left to run out.
+fn play_sitting(count: Size, events: [Event]) {
+  var sitting = start_sitting(count)
+  for event in events {
+    deeds: List<(Int, Deed)> = match event {
+      :one(chair, deed) => [(chair % count, deed)]
+      :all(deed) => List.filled_by(count, seat => (Int(seat), deed))
+      :pause(_) => []
+    }
+
+    if event is :pause(seconds) { sitting.wait(seconds) }
+    for (seat, deed) in deeds {
+      sitting.wait(1)
+      sitting.expect_news()
+      sitting.act(seat, deed)
+    }
+
+    sitting.expect_news()
+  }
+
+  while not sitting.is_over() {
+    sitting.wait(3)
+    sitting.expect_news()
+  }
+
+  sitting.expect_seats()
+}
+
+test "whoever comes and goes, a game waits for the right players, for the right time" (
+  is_large: Bool,
+  events: List<Event>,
+) {
+  play_sitting(if is_large { 5 } else { 3 }, events)
+}
+
+test "so it does for a player who's cut off again and again, on any day and at any second" {
+  (day, delay) = (each(0, 5, 6), each(1..=12))
+  votes: List<Event> = [:one(0, :vote_b), :one(1, :vote_b)]
+  cuts: List<Event> = [:one(2, :drop), :pause(delay), :one(2, :rejoin), :one(2, :drop)]
+  play_sitting(3, List.filled(day, Event.all(:vote_a)) + votes + cuts)
+}
+
+test "so it does when everyone's cut off, and the timekeeper is late" {
+  (day, delay) = (each(0, 6), each(1..=12))
+  cuts: List<Event> = [:one(0, :vote_b), :all(:drop), :pause(delay), :one(3, :rejoin)]
+  play_sitting(5, List.filled(day, Event.all(:vote_a)) + cuts)
+}
