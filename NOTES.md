@@ -1,9 +1,7 @@
 # Notes
 
 ## Open questions
-SPEC.md leaves these open. Each is followed by what the program does today.
-
-- **Should a game wait for a player who's cut off?** It doesn't, so a dropped connection can cost a vote or a move at once. The alternative is to wait out the turn, unless they typed `leave` or `quit`.
+None.
 
 ## Rules that must always hold
 1. Each fork casts exactly one vote: that of most of its direct branches, or in a tie, that of the oldest.
@@ -15,6 +13,8 @@ SPEC.md leaves these open. Each is followed by what the program does today.
 7. Nobody is shown my tastes before the game ends, or my vote before the count.
 8. Nobody takes my seat without my token, which can't be guessed and is shown only to me.
 9. Whatever my rivals do, their talk and their comings and goings send me at most 32 KB at once, and then 64 KB a second.
+10. If I'm cut off, and rejoin my table before that turn's clock runs out, I've lost no vote and no move.
+11. No coming or going makes a turn last longer than its clock allows.
 
 ## Other rules that players would notice
 - Names of players and tables are 1 to 16 ASCII letters or digits, and are put in lower case.
@@ -29,9 +29,10 @@ SPEC.md leaves these open. Each is followed by what the program does today.
 - Losers with equal power move in the order of their oldest heads. They can see the next day's dishes, and nobody moves after the last lunch.
 - Scores are only made public when the game ends. Players with the same top score share the win.
 - A game doesn't wait for a player who has left. Their heads stay on and still score, a vote that they had cast still counts, they pass at once when their move comes, and their seat is given up when the game ends. A table closes, with its game, once all its players have left.
-- No `Waiting for` sentence names a player who has left. With nobody to name, it's left out.
-- The clock starts afresh for each day's vote and each loser's move, and for nothing else.
-- Rejoining closes any other connection that has the seat, and drops its waiting lines. A wrong token ends the connection.
+- No `Waiting for` sentence names a player who has left, but one who's cut off is named. With nobody to name, it's left out.
+- When a game ends, the seats of those who are cut off are given up too, and nothing is announced.
+- The clock starts afresh for each day's vote and each loser's move, and for nothing else. It runs even with nobody connected. It and the wait for a cut-off player may each end up to a second late, and end in the order in which they ran out.
+- Rejoining closes any other connection that has the seat, and drops its waiting lines. That isn't a cut. A wrong token ends the connection.
 - Any other refused command gets a line that begins with `!`, and the connection stays open. A line of over 1,024 bytes ends it, and so do 64 KB of unsent output, and five minutes' silence when unseated or in the middle of a line.
 - After a burst of 30 lines, a connection is slowed to ten a second.
 - After a burst of 4 KB, a seat's talk is slowed to 10 KB a second, whichever connection it comes from. Joining or rejoining counts as 256 bytes of it. Nothing is lost, and a vote or a move only waits for its connection's earlier lines.

@@ -21,8 +21,7 @@ pub data Outbox { text: Text = "", is_last: Bool = false }
 
 type Client { outbox: Outbox = Outbox {}, table_name: Text? = none }
 
-// A party only lasts while one of its players is connected, so the listener's limit on connections
-// bounds both tables.
+// A party lasts until all its players have left.
 pub type Hall {
   turn_time: Duration,
   clients: Table<ClientId, Client> = Table(),
@@ -53,7 +52,11 @@ pub fn Hall.disconnect(edit self, edit tx: Tx, client: ClientId) {
   claim Game.serve never called and Game.move never called
 
   if not @clients.has(client) { return }
-  if @clients.at(client).table_name is some(table_name) { @leave(edit tx, client, table_name) }
+  if @clients.at(client).table_name is some(table_name) {
+    @parties.at_to_edit(table_name).cut_off(client)
+    @settle(edit tx, table_name)
+  }
+
   @clients.remove(client)
 }
 
@@ -91,11 +94,14 @@ pub fn Hall.run(edit self, edit tx: Tx, client: ClientId, command: Command) {
     :join(name, table_name) => @join(edit tx, client, name, table_name)
     :rejoin(table_name, token) => @rejoin(edit tx, client, table_name, token)
     :leave => @leave(edit tx, client, @table_of(client))
-    :quit => @dismiss(edit tx, client, "Goodbye.")
+    :quit => {
+      @dismiss(edit tx, client, "Goodbye.")
+      if @is_seated(client) { @leave(edit tx, client, @table_of(client)) }
+    }
     :at_table(action) => {
       table_name = @table_of(client)
       @parties.at_to_edit(table_name).act(client, action)
-      @deliver_mail(edit tx, table_name)
+      @settle(edit tx, table_name)
     }
   }
 }
@@ -112,7 +118,7 @@ fn Hall.join(edit self, edit tx: Tx, client: ClientId, name: Str, table_name: St
   @parties.get_or_insert(table_name, Party(@turn_time)).join(client, name, token)
   @tell(edit tx, client, "If you're cut off in a game, type: rejoin {table_name} {token.text}")
   @clients.at_to_edit(client).table_name = table_name
-  @deliver_mail(edit tx, table_name)
+  @settle(edit tx, table_name)
 }
 
 fn Hall.rejoin(edit self, edit tx: Tx, client: ClientId, table_name: Str, token: Str) {
@@ -124,14 +130,13 @@ fn Hall.rejoin(edit self, edit tx: Tx, client: ClientId, table_name: Str, token:
   }
 
   @clients.at_to_edit(client).table_name = table_name
-  @deliver_mail(edit tx, table_name)
+  @settle(edit tx, table_name)
 }
 
 fn Hall.leave(edit self, edit tx: Tx, client: ClientId, table_name: Str) {
   @parties.at_to_edit(table_name).leave(client)
   @clients.at_to_edit(client).table_name = none
-  @deliver_mail(edit tx, table_name)
-  if @parties.at(table_name).is_deserted() { @parties.remove(table_name) }
+  @settle(edit tx, table_name)
 }
 
 pub fn Hall.overdue_tables(self, now: MonotonicTime) -> List<Text> {
@@ -141,14 +146,15 @@ pub fn Hall.overdue_tables(self, now: MonotonicTime) -> List<Text> {
 // Does nothing if the table has moved on since it was found to be overdue.
 pub fn Hall.call_time(edit self, edit tx: Tx, table_name: Str) {
   edit party = @parties.get_to_edit(table_name) else return
-  if not party.is_overdue(Clock.monotonic()) { return }
-  party.call_time()
-  @deliver_mail(edit tx, table_name)
+  party.keep_time(Clock.monotonic())
+  @settle(edit tx, table_name)
 }
 
-fn Hall.deliver_mail(edit self, edit tx: Tx, table_name: Str) {
+// This follows every change to a party. It delivers the mail, and closes a table that's deserted.
+fn Hall.settle(edit self, edit tx: Tx, table_name: Str) {
   mail = @parties.at_to_edit(table_name).take_mail()
   for letter in mail { @tell(edit tx, letter.to, letter.text) }
+  if @parties.at(table_name).is_deserted() { @parties.remove(table_name) }
 }
 
 pub fn Hall.refuse(edit self, edit tx: Tx, client: ClientId, refusal: Refusal) {

@@ -40,6 +40,8 @@ test "nothing is kept of a connection or a table that has closed" {
     }
   }
 
+  _ = tasks.sleep(2m)
+  shared_state.change(SharedHall, (hall, tx) => hall.call_time(edit tx, "cave"))
   expect shared_state.read(SharedHall, hall => hall.clients.size() + hall.parties.size()) == 0
 }
 

@@ -184,10 +184,12 @@ test "votes that arrive at once are all counted, once" with scenarios {
   })
 }
 
-test "a game doesn't wait for a player who has gone" with scenarios {
+test "a game doesn't wait for a player who has left" with scenarios {
+  way = each("leave", "quit")
   with_server(() => {
     start_game()
     _ = outvote_ann()
+    _ = send("ann", way)
     close("ann")
     expect receive("bob").contains("ann leaves.\nann passes.\n\n== Tuesday")
     _ = send("bob", "vote b")

@@ -16,15 +16,26 @@ import ./voting { Ballots, Side }
 // seven bursts together have to fit well within an outbox.
 const airtime_limit = BucketLimit { n: 10 << 10, per: 1s, burst: 4 << 10 }
 
-// This covers the news of a player's arrival, and of their leaving.
+// This covers the news of a player's arrival, and of their being cut off and leaving.
 const arrival_size = 256
 
 pub type ClientId = distinct Int
 pub data Letter { to: ClientId, text: Text }
 
-// A member who leaves during a game keeps their seat until it ends, but has no client. Whoever has
-// their token may take the seat.
-type Member { name: Text, token: Token, client: ClientId? }
+// A game waits for a player who's cut off, but not for one who has left. Either keeps their seat
+// until it ends.
+type Presence = connected(ClientId) | cut_off(since: MonotonicTime) | left
+
+// Whoever has a member's token may take their seat.
+type Member { name: Text, token: Token, presence: Presence }
+
+fn Member.client(self) -> ClientId? {
+  if @presence is :connected(client) { client } else { none }
+}
+
+// What a table has been waiting for: the end of the turn, or a player who's cut off. Each is given
+// one turn time.
+data Wait { since: MonotonicTime, absentee: Seat? }
 
 // A game is put away as soon as it's over. Each seat's `airtime` stays with the table, so nobody
 // gets more by reconnecting.
@@ -43,7 +54,7 @@ pub fn Party.new(turn_time: Duration) -> Party {
 
 pub fn Party.take_mail(edit self) -> List<Letter> { replace(edit @mail, []) }
 
-pub fn Party.is_deserted(self) -> Bool { @members.all(member => member.client is none) }
+pub fn Party.is_deserted(self) -> Bool { @members.all(member => member.presence is :left) }
 
 // Returns false if the command has to wait. Votes and moves never do.
 pub fn Party.take_airtime(edit self, client: ClientId, command: Command) -> Bool {
@@ -67,13 +78,13 @@ pub fn Party.join(edit self, client: ClientId, name: Str, token: Token) {
     == (old @game is none
       and old @members.size < 7
       and (old @members).all(member => member.name != name))
-  claim @members
-    == if succeeds { old @members + [Member { name, token, client }] } else { old @members }
+  spec newcomer = Member { name, token, presence: :connected(client) }
+  claim @members == if succeeds { old @members + [newcomer] } else { old @members }
 
   if @game is not none { fail Refusal.table_busy }
   if @names().has(name) { fail Refusal.name_taken }
   if @members.size >= max_players { fail Refusal.table_full }
-  @members.push(Member { name, token, client })
+  @members.push(Member { name, token, presence: :connected(client) })
   @announce("{name} sits down. {@roll_call()}")
   @announce(@start_hint())
 }
@@ -82,42 +93,54 @@ pub fn Party.join(edit self, client: ClientId, name: Str, token: Token) {
 pub fn Party.rejoin(edit self, client: ClientId, token: Str) -> ClientId? {
   claim succeeds == (old @members).any(member => member.token.text == token)
   claim if succeeds {
-    @members.any(member => member.token.text == token and member.client == client)
+    @members.any(member => member.token.text == token and member.client() == client)
   }
 
   // No seat changes hands without its token, and nothing else about a seat changes.
   claim @members.size == old @members.size and every seat, member in old @members {
     @members[seat] == member
-      or (member.token.text == token and @members[seat] == Member { ..member, client })
+      or (member.token.text == token
+        and @members[seat] == Member { ..member, presence: :connected(client) })
   }
 
   seat = @seat_kept_for(token) else fail Refusal.bad_token
-  displaced = replace(edit @members[seat].client, client)
+  displaced = @members[seat].client()
+  @members[seat].presence = :connected(client)
   @announce("{@members[seat].name} is back.")
   @tell(seat, @overview(seat))
   displaced
 }
 
 pub fn Party.leave(edit self, client: ClientId) {
+  @see_off(@seat_of(client))
+  @end_finished_turns()
+}
+
+// The client's connection has ended. Outside a game, that's leaving.
+pub fn Party.cut_off(edit self, client: ClientId) {
   seat = @seat_of(client)
-  @announce("{@members[seat].name} leaves.")
   if @game is none {
-    _ = @members.remove(seat)
+    @see_off(seat)
   } else {
-    @members[seat].client = none
-    if not @is_deserted() { @end_finished_turns() }
+    @members[seat].presence = :cut_off(Clock.monotonic())
+    @announce("{@members[seat].name} is cut off.")
   }
+}
+
+fn Party.see_off(edit self, seat: Seat) {
+  @announce("{@members[seat].name} leaves.")
+  if @game is none { _ = @members.remove(seat) } else { @members[seat].presence = :left }
 }
 
 pub fn Party.act(edit self, client: ClientId, action: Action) {
   // A client only votes and moves for its own seat, and as it asked. The table may pass for a
   // player.
   claim before Game.vote(_, voter, side) {
-    action == :vote(side) and (old @members).get(voter)?.client == client
+    action == :vote(side) and (old @members).get(voter)?.client() == client
   }
 
   claim before Game.move(_, mover, move) {
-    move is :pass or (action == :move(move) and (old @members).get(mover)?.client == client)
+    move is :pass or (action == :move(move) and (old @members).get(mover)?.client() == client)
   }
 
   seat = @seat_of(client)
@@ -134,12 +157,34 @@ pub fn Party.act(edit self, client: ClientId, action: Action) {
   @end_finished_turns()
 }
 
-pub fn Party.is_overdue(self, now: MonotonicTime) -> Bool {
-  @turn_began is some(began) and now - began >= @turn_time
+pub fn Party.is_overdue(self, now: MonotonicTime) -> Bool { @overdue_wait(now) is not none }
+
+// Ends the waits that have taken too long, in the order in which they ran out.
+pub fn Party.keep_time(edit self, now: MonotonicTime) {
+  while @overdue_wait(now) is some(wait) {
+    if wait.absentee is some(seat) {
+      @see_off(seat)
+      @end_finished_turns()
+    } else {
+      @call_time()
+    }
+  }
+}
+
+// Returns the longest wait, if it has run out.
+fn Party.overdue_wait(self, now: MonotonicTime) -> Wait? {
+  var longest = Wait { since: try @turn_began, absentee: none }
+  for seat, member in @members {
+    if member.presence is :cut_off(since) and since < longest.since {
+      longest = Wait { since, absentee: Seat(seat) }
+    }
+  }
+
+  if now - longest.since >= @turn_time { longest } else { none }
 }
 
 // Ends a turn that has taken too long.
-pub fn Party.call_time(edit self) {
+fn Party.call_time(edit self) {
   @announce("Time's up.")
   @end_turn()
   @end_finished_turns()
@@ -185,9 +230,11 @@ fn Party.report_move(edit self, seat: Seat, move: Move) {
   @open_turn()
 }
 
-// A turn is finished when nobody who's still here has anything left to do in it.
+// A turn is finished when all who have yet to act in it have left. A deserted table is about to
+// close, so its game isn't played out.
 fn Party.end_finished_turns(edit self) {
-  while @game is some(game) and game.awaited().all(seat => @members[seat].client is none) {
+  if @is_deserted() { return }
+  while @game is some(game) and game.awaited().all(seat => @members[seat].presence is :left) {
     @end_turn()
   }
 }
@@ -227,7 +274,7 @@ fn Party.open_turn(edit self) {
     :over => {
       @announce("\n{views.bill(game, names)}")
       @game = none
-      @members.retain(member => member.client is not none)
+      @members.retain(member => member.presence is :connected(_))
       @announce(@start_hint())
     }
   }
@@ -249,7 +296,7 @@ fn Party.start_hint(self) -> Text {
 }
 
 fn Party.seat_of(self, client: ClientId) -> Seat {
-  @members.find_where(member => member.client == client) else panic("the client sits elsewhere")
+  @members.find_where(member => member.client() == client) else panic("the client sits elsewhere")
 }
 
 fn Party.seat_kept_for(self, token: Str) -> Seat? {
@@ -259,11 +306,11 @@ fn Party.seat_kept_for(self, token: Str) -> Seat? {
 fn Party.names(self) -> List<Text> { @members.map(member => member.name) }
 
 fn Party.gone(self) -> List<Seat> {
-  List.filled_by(@members.size, seat => Seat(seat)).filter(seat => @members[seat].client is none)
+  List.filled_by(@members.size, seat => Seat(seat)).filter(seat => @members[seat].presence is :left)
 }
 
 fn Party.tell(edit self, seat: Seat, text: Str) {
-  if @members[seat].client is some(to) { @mail.push(Letter { to, text }) }
+  if @members[seat].presence is :connected(to) { @mail.push(Letter { to, text }) }
 }
 
 fn Party.announce(edit self, text: Str) {

@@ -37,7 +37,7 @@ test "whenever a player joined, they may get any seat, and keep their name and t
   var places = Set<(Text, Int)>()
   for party in deals(players, 120) {
     for seat, member in party.members {
-      number = Int(member.client else panic("a player lost their connection"))
+      number = Int(member.client() else panic("a player lost their connection"))
       expect member.name == "p{number}" and member.token == token_for(number)
       places.add((member.name, seat))
     }
@@ -67,11 +67,12 @@ type Step =
   | look(Seat)
   | pry(Seat)
   | leave(Seat)
+  | cut_off(Seat)
   | rejoin(Seat)
   | time_up
 
 fn Party.attempt(edit self, seat: Seat, action: Action) {
-  client = @members.get(seat)?.client else return
+  client = @members.get(seat)?.client() else return
   @act(client, action) catch refusal { @tell(seat, refusal.message) }
 }
 
@@ -106,7 +107,8 @@ fn Party.step(edit self, step: Step) {
     )
     :look(seat) => @attempt(seat, :look)
     :pry(seat) => @pry(seat)
-    :leave(seat) => @leave(@members.get(seat)?.client else return)
+    :leave(seat) => @leave(@members.get(seat)?.client() else return)
+    :cut_off(seat) => @cut_off(@members.get(seat)?.client() else return)
     // The hall closes a table as soon as it's deserted, so nobody can come back to one.
     :rejoin(seat) => if seat < @members.size and not @is_deserted() {
       _ = @rejoin(ClientId(seat), token_for(seat).text)
@@ -214,12 +216,15 @@ test "a vote stays secret on any day, while it's changed and the others vote and
   expect twins.is_out
 }
 
-test "a game is always waiting for someone who's there" (players: PlayerCount, steps: List<Step>) {
+test "a game is always waiting for someone who hasn't left" (
+  players: PlayerCount,
+  steps: List<Step>,
+) {
   var party = party_with(players)
   for step in steps {
     party.step(step)
     game = party.game else return
-    expect party.is_deserted() or game.awaited().any(seat => party.members[seat].client is not none)
+    expect party.is_deserted() or game.awaited().any(seat => not party.gone().has(seat))
   }
 }
 
@@ -237,7 +242,10 @@ fn expect_full_turns(players: PlayerCount, steps: [Step]) {
     party.step(step)
     if party.game is none { return }
     if party.turn() != before { deadline = Clock.monotonic() + 2m }
-    expect party.is_overdue(deadline) and not party.is_overdue(deadline - 1ms)
+    expect party.is_overdue(deadline) and party.turn_began == deadline - 2m
+
+    // Only the wait for a player who's cut off can run out sooner.
+    if party.overdue_wait(deadline - 1ms) is some(wait) { expect wait.absentee is not none }
   }
 }
 
@@ -249,7 +257,7 @@ test "each turn gets the whole time, and nothing within it buys more" (
 }
 
 test "a player can't stall by prying or rejoining, or use up the next mover's time" {
-  stalling: List<Step> = [:pry(0), :leave(4), :rejoin(4), :rejoin(0)]
+  stalling: List<Step> = [:pry(0), :leave(4), :rejoin(4), :cut_off(0), :rejoin(0), :rejoin(0)]
   expect_full_turns(5, stalling + [:all_vote(0b11)] + stalling + [:sprout, :time_up])
 }
 
@@ -280,9 +288,9 @@ test "a player keeps their token through a game, and when others leave" (
   var party = party_with(players)
   for step in steps { party.step(step) }
   while party.game is not none { party.step(:time_up) }
-  party.leave(party.members.first()?.client else return)
+  party.leave(party.members.first()?.client() else return)
   for member in party.members {
-    expect member.client.map(client => token_for(Int(client))) == member.token
+    expect member.client().map(client => token_for(Int(client))) == member.token
   }
 }
 
@@ -317,6 +325,8 @@ test "any seat can talk, try its own move out of turn, and see its own vote" {
   expect party.read_by(seat).contains("You've voted {side.name}.")
 }
 
+fn Party.is_connected(self, seat: Seat) -> Bool { @members.get(seat)?.client() is not none }
+
 // The names in each "Waiting for" sentence.
 fn names_awaited(text: Str) -> List<List<Text>> {
   text.split_text("Waiting for").list()[1..].map(rest => {
@@ -327,7 +337,10 @@ fn names_awaited(text: Str) -> List<List<Text>> {
 fn expect_true_waiting(players: PlayerCount, steps: [Step]) {
   var party = party_with(players), staying = party.names()
   for step in steps {
-    if step is :leave(seat) { staying.retain(name => name != "p{seat}") }
+    if step is :leave(seat) and party.is_connected(seat) {
+      staying.retain(name => name != "p{seat}")
+    }
+
     if step is :rejoin(seat) and not staying.is_empty() { staying.push("p{seat}") }
     party.step(step)
     for letter in party.take_mail() {
@@ -338,7 +351,7 @@ fn expect_true_waiting(players: PlayerCount, steps: [Step]) {
     game = party.game else return
     due = game.awaited().map(seat => "p{seat}").filter(name => staying.has(name))
     for seat in game.seats() {
-      if not staying.has("p{seat}") or due.has("p{seat}") { continue }
+      if not party.is_connected(seat) or due.has("p{seat}") { continue }
       party.step(:look(seat))
       expect names_awaited(party.read_by(seat)) == [due]
     }
@@ -355,4 +368,9 @@ test "the table says that it's waiting for just those who have yet to act, and h
 test "a player who has left is named for neither a vote nor a move, until they're back" {
   day: List<Step> = [:vote(2, :b), :vote(3, :b), :vote(4, :b), :vote(0, :a), :sprout]
   expect_true_waiting(5, [Step.leave(1)] + day + [:rejoin(1)] + day)
+}
+
+test "a player who's cut off is still named, for a vote and for a move" {
+  day: List<Step> = [:vote(2, :b), :vote(3, :b), :vote(4, :b), :vote(0, :a), :time_up, :sprout]
+  expect_true_waiting(5, [Step.cut_off(1)] + day)
 }

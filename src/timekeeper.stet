@@ -1,4 +1,5 @@
-// Ends turns that take too long, so that a silent player can't hold up a table.
+// Ends turns that take too long, and the wait for players who are cut off, so that nobody can hold
+// up a table.
 import shared_state
 import tasks
 import ./hall { SharedHall }
