@@ -12,6 +12,9 @@ import ./token { Token }
 // A client that falls further behind than this is disconnected.
 pub const max_outbox_size = 64 << 10
 
+// The most tables that are kept with nobody connected.
+const max_unattended = 1000
+
 const output_added = tasks.Notify.new()
 
 pub shared port SharedHall = SharedState<Hall>
@@ -21,17 +24,20 @@ pub data Outbox { text: Text = "", is_last: Bool = false }
 
 type Client { outbox: Outbox = Outbox {}, table_name: Text? = none }
 
-// A party lasts until all its players have left.
+// `unattended` has the names of the parties with nobody connected. The listener's limit on
+// connections bounds the other parties, and the clients.
 pub type Hall {
   turn_time: Duration,
   clients: Table<ClientId, Client> = Table(),
   parties: Table<Text, Party> = Table(),
+  unattended: Table<Text, ()> = Table(),
   connections_made: Int = 0,
 }
 
 fn Hall.visit_tables(edit self, edit visitor: Visitor) {
   @clients.visit(edit visitor)
   @parties.visit(edit visitor)
+  @unattended.visit(edit visitor)
 }
 
 pub fn new(turn_time: Duration) -> SharedState<Hall> {
@@ -150,11 +156,21 @@ pub fn Hall.call_time(edit self, edit tx: Tx, table_name: Str) {
   @settle(edit tx, table_name)
 }
 
-// This follows every change to a party. It delivers the mail, and closes a table that's deserted.
+// This follows every change to a party. It delivers the mail, and closes a table that's deserted,
+// or would be one too many with nobody connected.
 fn Hall.settle(edit self, edit tx: Tx, table_name: Str) {
   mail = @parties.at_to_edit(table_name).take_mail()
   for letter in mail { @tell(edit tx, letter.to, letter.text) }
-  if @parties.at(table_name).is_deserted() { @parties.remove(table_name) }
+  if @parties.at(table_name).is_attended() {
+    @unattended.remove(table_name)
+    return
+  }
+
+  @unattended.put(table_name, ())
+  if @parties.at(table_name).is_deserted() or @unattended.size() > max_unattended {
+    @parties.remove(table_name)
+    @unattended.remove(table_name)
+  }
 }
 
 pub fn Hall.refuse(edit self, edit tx: Tx, client: ClientId, refusal: Refusal) {

@@ -14,6 +14,10 @@ fn receive(client: ClientId) -> Text {
   shared_state.change(SharedHall, (hall, _) => hall.take_outbox(client)).text
 }
 
+fn disconnect(client: ClientId) {
+  shared_state.change(SharedHall, (hall, tx) => hall.disconnect(edit tx, client))
+}
+
 fn start_game(table_name: Str) -> List<ClientId> {
   clients = List.filled_by(3, _ => connect())
   for number, client in clients { send(client, "join p{number} {table_name}") }
@@ -35,14 +39,13 @@ test "a table that moves on just after it's found overdue keeps its new turn" {
 
 test "nothing is kept of a connection or a table that has closed" {
   for client in start_game("cave") + [connect()] {
-    for _ in 0..2 {
-      shared_state.change(SharedHall, (hall, tx) => hall.disconnect(edit tx, client))
-    }
+    for _ in 0..2 { disconnect(client) }
   }
 
   _ = tasks.sleep(2m)
   shared_state.change(SharedHall, (hall, tx) => hall.call_time(edit tx, "cave"))
   expect shared_state.read(SharedHall, hall => hall.clients.size() + hall.parties.size()) == 0
+  expect shared_state.read(SharedHall, hall => hall.unattended.is_empty())
 }
 
 test "a client may fall 64 KB behind, and no further" {
@@ -52,4 +55,45 @@ test "a client may fall 64 KB behind, and no further" {
   speech = "x".repeat(1024 - "<ann> \n".size)
   for _ in 0..66 { send(client, "say {speech}") }
   expect receive(client) == "{"<ann> {speech}\n".repeat(64)}! You fell too far behind.\n"
+}
+
+// Starts a game and cuts off all its players, except that the last one may leave or quit instead.
+// Returns a command that rejoins it.
+fn abandon(table_name: Str, last_line: Str = "") -> Text {
+  clients = start_game(table_name)
+  offer = receive(clients[0]).cut_text("type: ").1 else panic("no token was given")
+  for client in clients[..2] { disconnect(client) }
+  send(clients[2], last_line)
+  disconnect(clients[2])
+  offer.lines()[0]
+}
+
+fn is_open(table_name: Str) -> Bool {
+  shared_state.read(SharedHall, hall => hall.parties.has(table_name))
+}
+
+test "a thousand tables are kept with nobody connected, and one more closes at once" {
+  set_time_limit(120s)
+  rejoins = List.filled_by(1000, number => abandon("t{number}"))
+  for last_line in ["", "leave", "quit"] {
+    expect send(connect(), abandon("extra", last_line)) fails :bad_token
+  }
+
+  // A table with someone connected doesn't count, so a rejoin makes room.
+  visitor = connect()
+  send(visitor, rejoins[0])
+  _ = tasks.sleep(1s)
+  _ = abandon("late", "leave")
+  disconnect(visitor)
+  expect is_open("late") and not is_open("t0")
+
+  // A table that's kept isn't counted again as its clock runs, and makes room when it closes.
+  _ = tasks.sleep(2m - 1s)
+  for table_name in ["late", "t1"] {
+    shared_state.change(SharedHall, (hall, tx) => hall.call_time(edit tx, table_name))
+  }
+
+  for table_name in ["next", "extra"] { _ = abandon(table_name) }
+  expect is_open("late") and not is_open("t1") and is_open("next") and not is_open("extra")
+  for number in 2..1000 { expect is_open("t{number}") }
 }

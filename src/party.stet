@@ -56,6 +56,8 @@ pub fn Party.take_mail(edit self) -> List<Letter> { replace(edit @mail, []) }
 
 pub fn Party.is_deserted(self) -> Bool { @members.all(member => member.presence is :left) }
 
+pub fn Party.is_attended(self) -> Bool { @members.any(member => member.presence is :connected(_)) }
+
 // Returns false if the command has to wait. Votes and moves never do.
 pub fn Party.take_airtime(edit self, client: ClientId, command: Command) -> Bool {
   (wanted, size) = match command {

@@ -8,7 +8,7 @@ import unix
 
 const table_count = 20
 
-type Player { socket: net.Conn, head: Int = 0, unread: Text = "" }
+type Player { socket: net.Conn, head: Int = 0, rejoin: Text = "", unread: Text = "" }
 
 fn Player.send(self, line: Str) { @socket.add("{line}\n".bytes) }
 
@@ -32,6 +32,8 @@ fn start_game(port: net.Port, table_name: Str) -> List<Player> {
   for number in 0..7 {
     var player = Player { socket: net.connect("127.0.0.1", port) }
     player.send("join p{number} {table_name}")
+    _ = player.read_past("type: ")
+    player.rejoin = player.read_past("\n")
     _ = player.read_past("sits down.")
     players.push(player)
   }
@@ -71,6 +73,23 @@ fn play_week(port: net.Port, table_name: Str) {
   }
 }
 
+// Drops all the players of one table too many, and counts the tables that can be rejoined.
+fn abandon_tables(port: net.Port) {
+  rejoins =
+    tasks.map_index(1001, max_tasks: 20, number => { start_game(port, "empty{number}")[0].rejoin })
+
+  _ = tasks.sleep(2s)  // The server has to see the last connections end.
+  var kept = 0
+  for rejoin in rejoins {
+    var player = Player { socket: net.connect("127.0.0.1", port) }
+    _ = player.read_past("for the commands.\n")
+    player.send(rejoin)
+    if player.read_past(".").ends_with(" is back") { kept += 1 }
+  }
+
+  if kept != 1000 { panic("the server kept the wrong number of tables") }
+}
+
 fn main() {
   program = Env.get("PROGRAM") else panic("PROGRAM isn't set")
   port = settings.port("PORT") else panic("PORT isn't set")
@@ -80,6 +99,7 @@ fn main() {
   if Exec.stream(server, :output)?.next() is none { panic("the server didn't start") }
 
   _ = tasks.map_index(table_count, number => play_week(port, "table{number}"))
+  abandon_tables(port)
 
   // On Windows, :term is a kill.
   stopped = exec.stop(server, :term, 10s)
