@@ -74,6 +74,15 @@ pub fn Game.leaders(self) -> List<Seat> {
   seats.filter(seat => seats.all(rival => @score(rival) <= @score(seat)))
 }
 
+// Whether this player stands to lose a vote or a move if the turn ends now.
+pub spec fn is_due(game: Game, seat: Seat) -> Bool {
+  match game.phase {
+    :voting(votes) => seat < game.players and votes[seat] is none
+    :moving(movers) => movers.first() == seat
+    :over => false
+  }
+}
+
 // The players who have a vote to cast or a move to make now.
 pub fn Game.awaited(self) -> List<Seat> {
   match @phase {

@@ -23,6 +23,11 @@ claim never uses Party.join except [Hall.run]
 claim never uses Party.act except [Hall.run]
 claim never uses Game.vote except [Party.act]
 claim never uses Game.move except [Party.act, Party.end_turn]
+claim never uses Game.serve except [Party.end_turn]
+claim never uses Party.end_turn except [Party.call_time, Party.end_finished_turns]
+claim never uses Party.call_time except [Party.keep_time]
+claim never uses Party.see_off except [Party.leave, Party.cut_off, Party.keep_time]
+claim never uses Party.leave except [Hall.run]
 
 // The exit code is 2 for a bad option, and 1 for any other failure.
 fn main() {

@@ -3,7 +3,7 @@
 import rate_limit { Bucket, BucketLimit }
 import sha256
 import ./command { Action, Command }
-import ./game { Game }
+import ./game { Game, is_due }
 import ./menu
 import ./move { Move }
 import ./refusal { Refusal }
@@ -105,6 +105,9 @@ pub fn Party.rejoin(edit self, client: ClientId, token: Str) -> ClientId? {
         and @members[seat] == Member { ..member, presence: :connected(client) })
   }
 
+  // The game and the turn's clock are as they were.
+  claim identical(self, Party { ..old self, members: @members, mail: @mail })
+
   seat = @seat_kept_for(token) else fail Refusal.bad_token
   displaced = @members[seat].client()
   @members[seat].presence = :connected(client)
@@ -120,6 +123,18 @@ pub fn Party.leave(edit self, client: ClientId) {
 
 // The client's connection has ended. Outside a game, that's leaving.
 pub fn Party.cut_off(edit self, client: ClientId) {
+  // The game and the turn's clock are as they were, and so are the seats, but for this one's cut.
+  claim identical(self, Party { ..old self, members: @members, mail: @mail })
+  claim if @game is not none {
+    @members.size == old @members.size and every seat, member in old @members {
+      @members[seat] == member
+        or (member.client() == client
+          and @members[seat].presence is :cut_off(since)
+          and last Clock.monotonic returned since
+          and @members[seat] == Member { ..member, presence: :cut_off(since) })
+    }
+  }
+
   seat = @seat_of(client)
   if @game is none {
     @see_off(seat)
@@ -163,6 +178,22 @@ pub fn Party.is_overdue(self, now: MonotonicTime) -> Bool { @overdue_wait(now) i
 
 // Ends the waits that have taken too long, in the order in which they ran out.
 pub fn Party.keep_time(edit self, now: MonotonicTime) {
+  // Neither a turn nor a player who's cut off is given less than the turn time.
+  claim before Party.call_time(party) {
+    party.turn_began is some(began) and now - began >= party.turn_time
+  }
+
+  claim before Party.see_off(party, seat) {
+    party.members.get(seat)?.presence is some(:cut_off(since)) and now - since >= party.turn_time
+  }
+
+  // Nor is either given more.
+  claim if @turn_began is some(began) {
+    now - began < @turn_time and every member in @members {
+      if member.presence is :cut_off(since) { now - since < @turn_time }
+    }
+  }
+
   while @overdue_wait(now) is some(wait) {
     if wait.absentee is some(seat) {
       @see_off(seat)
@@ -235,6 +266,12 @@ fn Party.report_move(edit self, seat: Seat, move: Move) {
 // A turn is finished when all who have yet to act in it have left. A deserted table is about to
 // close, so its game isn't played out.
 fn Party.end_finished_turns(edit self) {
+  claim before Party.end_turn(party) {
+    party.game is some(game) and every seat: Seat {
+      if is_due(game, seat) { party.members.get(seat)?.presence is some(:left) }
+    }
+  }
+
   if @is_deserted() { return }
   while @game is some(game) and game.awaited().all(seat => @members[seat].presence is :left) {
     @end_turn()
