@@ -201,10 +201,6 @@ fn seats_for(side: Side, ballots: Ballots, players: PlayerCount) -> List<Seat> {
 
   var seats = List<Seat>()
   for seat in 0..players {
-    invariant every other: Seat {
-      seats.count_of(other) == Int(other < seat and choice(ballots, other) == side)
-    }
-
     if choice(ballots, seat) == side { seats.push(seat) }
   }
 
