@@ -624,3 +624,32 @@ test "a table closes if none of its players comes back" with scenarios {
     expect send("dee", "join dee").contains("At the table: dee.")
   })
 }
+
+test "a player whom the server hangs up on is cut off too" with scenarios {
+  with_server(() => {
+    rejoin = start_game_with_token()
+    expect write_bytes("ann", "say {"x".repeat(1021)}\n", 1s).is_closed()
+    close("ann")
+    expect receive("bob") == "ann is cut off.\n"
+    expect send("phone", rejoin).ends_with("Type vote a or vote b.\n")
+  })
+}
+
+test "a drop, a rejoin and the others' votes all at once cost nobody a vote" with scenarios {
+  with_ten_second_turns(() => {
+    rejoin = start_game_with_token()
+    _ = simulate(
+      only: [],
+      () => tasks.all(
+        () => close("ann"),
+        () => send("phone", rejoin),
+        () => tasks.map(["bob", "cy"], name => send(name, "vote a")),
+      ),
+    )
+
+    wait(5s)
+    expect send("phone", "vote b").contains("(2 for a, 1 for b)")
+    wait(8s)  // A cut that was still being timed would have run out.
+    expect receive("phone") == ""
+  })
+}
