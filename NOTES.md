@@ -8,12 +8,12 @@ None.
 2. Voting for a dish never makes it lose, and a dish that everyone votes for is served.
 3. My power is exactly the number of voting combinations in which I'd change the result.
 4. No graft or sprout detaches a head, takes one from its owner or forms a loop.
-5. After every lunch but the last, exactly the players whose heads lost get a move, one each, whether or not they voted. Nobody else changes the hydra, and they do so in their turn, with a head of their own. A legal move is always accepted, and puts the head where it was asked to go.
+5. After every lunch but the last, exactly the players whose heads lost get a move, one each, whether or not they voted. Only they change the hydra: in their turn, with a head of their own. A legal move is always accepted, and puts the head where it was asked to go.
 6. My score is what the dishes that were served are worth to my tastes, and the top score wins.
 7. Nobody is shown my tastes before the game ends, or my vote before the count.
 8. Nobody takes my seat without my token, which can't be guessed and is shown only to me.
 9. Whatever my rivals do, their talk and their comings and goings send me at most 32 KB at once, and then 64 KB a second.
-10. If I'm cut off, and rejoin my table before that turn's clock runs out, I've lost no vote and no move.
+10. If I'm cut off, and rejoin my table before that turn's clock runs out, I've lost no vote and no move. That's the turn in which I was cut off: a later one only waits for me until I've left.
 11. No coming or going makes a turn last longer than its clock allows.
 
 ## Other rules that players would notice

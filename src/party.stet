@@ -344,6 +344,7 @@ fn Party.seat_kept_for(self, token: Str) -> Seat? {
 
 fn Party.names(self) -> List<Text> { @members.map(member => member.name) }
 
+// The seats of the players who have left.
 fn Party.gone(self) -> List<Seat> {
   List.filled_by(@members.size, seat => Seat(seat)).filter(seat => @members[seat].presence is :left)
 }
