@@ -4,7 +4,11 @@ import ./neck { Branch, Head, Part, crowd_at, has_no_stumps, paths_to, paths_via
 import ./refusal { Refusal }
 import ./seats { PlayerCount, min_players }
 
-pub type Hydra { pub readonly neck: Branch, pub readonly heads: List<Head>, forks_grown: Int }
+pub type Hydra {
+  pub readonly neck: Branch,
+  pub readonly heads: List<Head>,
+  pub readonly forks_grown: Int,
+}
   claim @heads.size >= min_players
   claim every at, head in @heads { head.number == at + 1 }
   // No head is detached, and the neck has no loop: exactly one path leads to each head, and no more

@@ -96,3 +96,20 @@ pub fn Model.power(self, players: Int, player: Int) -> Int {
     @votes_for_b(fork, votes) != @votes_for_b(fork, changed)
   })
 }
+
+// The head and the place of the graft that a bot makes, if any would raise its power.
+pub fn Model.best_graft(self, players: Int, player: Int) -> (Int, Int)? {
+  before = @power(players, player)
+  var gains = List<(Int, Int, Int)>()
+  for head in @parts().filter(part => part > 0 and @owners[part - 1] == player) {
+    for onto in @parts() {
+      var grafted = copy self
+      if not grafted.graft(head, onto) { continue }
+      gain = grafted.power(players, player) - before
+      if gain > 0 { gains.push((gain, head, onto)) }
+    }
+  }
+
+  best = try gains.min_by(((gain, head, onto)) => (-gain, head, onto > 0, onto.abs()))
+  (best.1, best.2)
+}
