@@ -1,12 +1,14 @@
 // Has players come and go during a game, and predicts the news from a plain model of who's waited
-// for, and how long. Every move is a pass and the tables are odd, so a simple majority decides.
+// for, and how long, and of what a bot does for those who aren't. People's moves are all passes.
 import shared_state
 import tasks
 import ./command { parse }
 import ./hall { SharedHall }
-import ./menu { days }
+import ./menu { Flavor, days }
+import ./model { Model }
 import ./party { ClientId }
-import ./referee { letter, lines_of }
+import ./referee { label, letter, lines_of }
+import ./rigged
 
 const turn_seconds = 10
 
@@ -31,7 +33,7 @@ fn receive(client: ClientId) -> List<Text> {
 fn is_news(line: Str) -> Bool {
   [" is cut off.", " is back.", " leaves.", " passes.", "Time's up.", " for b)", " =="].any(
     ending => line.ends_with(ending)
-  ) or line.starts_with("Losers")
+  ) or ["Losers", "A bot plays", " splits ", " grafts "].any(words => line.contains(words))
 }
 
 // The model's times are in seconds from the start of the game.
@@ -48,11 +50,24 @@ type Guest {
 // `news` is what everyone who's here has yet to read.
 type Sitting {
   guests: List<Guest>,
+  hydra: Model,
   now: Int = 0,
   turn_began: Int = 0,
   day: Int = 0,
   movers: List<Int> = [],
   news: List<Text> = [],
+}
+
+fn ranking_at(seat: Int) -> List<Flavor> { List.filled_by(6, at => Flavor.all[(seat + at) % 6]) }
+
+fn favors_b(seat: Int, day: Int) -> Bool {
+  meal = rigged.meals[day]
+  ranking = ranking_at(seat)
+  points = [meal.a, meal.b].map(dish => {
+    [dish.first, dish.second].sum(flavor => Int(ranking.find(flavor) else panic("no such flavor")))
+  })
+
+  points[1] > points[0]
 }
 
 fn start_sitting(count: Size) -> Sitting {
@@ -63,10 +78,10 @@ fn start_sitting(count: Size) -> Sitting {
     Guest { name: "p{number}", client, rejoin }
   })
 
+  rigged.deal(List.filled_by(count, seat => ranking_at(seat)))
   send(guests[0].client, "start")
-  board = guests.map(guest => receive(guest.client))[0].filter(line => line.contains("- h"))
-  guests.sort_by(guest => board.find_where(line => line.ends_with(guest.name)) else 0)
-  Sitting { guests }
+  for guest in guests { _ = receive(guest.client) }
+  Sitting { guests, hydra: Model(count) }
 }
 
 fn Sitting.is_over(self) -> Bool { @day == 7 or @guests.all(guest => guest.standing == :left) }
@@ -75,7 +90,9 @@ fn Sitting.end_turn(edit self) {
   if @movers.is_empty() {
     @count_votes()
   } else {
-    @news.push("{@guests[@movers.remove(0)].name} passes.")
+    mover = @movers.remove(0)
+    move = if @guests[mover].standing == :left { @move_as_bot(mover) } else { "passes" }
+    @news.push("{@guests[mover].name} {move}.")
   }
 
   @turn_began = @now
@@ -86,15 +103,30 @@ fn Sitting.end_turn(edit self) {
   }
 }
 
-fn Sitting.count_votes(edit self) {
-  for_b = @guests.count(guest => guest.is_for_b == true)
-  has_b_won = 2 * for_b > @guests.size
-  @news.push("f1 {letter(has_b_won)} ({@guests.size - for_b} for a, {for_b} for b)")
-  @day += 1
-  for seat in 0..@guests.size {
-    if (@guests[seat].is_for_b.take() else false) != has_b_won and @day < 7 { @movers.push(seat) }
+fn Sitting.move_as_bot(edit self, seat: Int) -> Text {
+  (head, onto) = @hydra.best_graft(@guests.size, seat) else {
+    @hydra.sprout(seat + 1)
+    return "splits h{seat + 1} in two"
   }
 
+  expect @hydra.graft(head, onto)
+  "grafts h{head} onto {if onto > 0 { "the neck of " } else { "" }}{label(onto)}"
+}
+
+fn Sitting.count_votes(edit self) {
+  var votes = List<Bool>()
+  for seat, edit guest in @guests {
+    votes.push(guest.is_for_b.take() else (guest.standing == :left and favors_b(seat, @day)))
+  }
+
+  has_b_won = @hydra.votes_for_b(@hydra.lowest_fork(), votes)
+  @news.append(referee.count(@hydra, @guests.map(guest => guest.name), votes).filter(is_news))
+  @day += 1
+  for seat, is_for_b in votes {
+    if is_for_b != has_b_won and @day < 7 { @movers.push(seat) }
+  }
+
+  @movers.sort_by(seat => -@hydra.power(votes.size, seat))
   losers = @movers.map(seat => @guests[seat].name).join(", ")
   if losers != "" { @news.push("Losers to move: {losers}.") }
 }
@@ -111,6 +143,7 @@ fn Sitting.move_on(edit self) {
 fn Sitting.mark(edit self, seat: Int, standing: Standing, news: Str) {
   @guests[seat].standing = standing
   @news.push("{@guests[seat].name} {news}")
+  if standing == :left { @news.push("A bot plays for {@guests[seat].name}.") }
   @move_on()
 }
 

@@ -1,6 +1,7 @@
 // These tests run the real main on a simulated network and clock.
 import tasks
 import server/scenarios { checkpoint, close, send_sigterm, wait, write_bytes, write_bytes_until }
+import ./rigged { likes_a, likes_b }
 
 fn with_server(scenario: fn()) {
   scenarios.run(main, settings: ["--listen", "127.0.0.1:8090"], scenario)
@@ -187,13 +188,16 @@ test "votes that arrive at once are all counted, once" with scenarios {
 test "a game doesn't wait for a player who has left" with scenarios {
   way = each("leave", "quit")
   with_server(() => {
+    rigged.deal([likes_a, likes_b, likes_b])
     start_game()
     _ = outvote_ann()
     _ = send("ann", way)
     close("ann")
-    expect receive("bob").contains("ann leaves.\nann passes.\n\n== Tuesday")
+    expect receive("bob").contains(
+      "ann leaves.\nA bot plays for ann.\nann grafts h1 onto the neck of h2.\n\n== Tuesday"
+    )
     _ = send("bob", "vote b")
-    expect send("cy", "vote b").contains("(1 for a, 2 for b)")
+    expect send("cy", "vote b").contains("a  (1 for a, 1 for b, tie goes to f2)")
   })
 }
 
@@ -523,15 +527,17 @@ test "a player who runs out of time gets no move if their heads win" with scenar
 test "the table doesn't say that it's waiting for a player who has left" with scenarios {
   way = each("leave", "quit")
   with_ten_second_turns(() => {
+    rigged.deal([likes_b, likes_a, likes_b])
     start_game()
     _ = send("bob", way)
     _ = send("cy", "vote b")
-    expect receive("ann") == "bob leaves.\ncy has voted. Waiting for ann to vote.\n"
+    expect receive("ann")
+      == "bob leaves.\nA bot plays for bob.\ncy has voted. Waiting for ann to vote.\n"
     expect send("cy", "look").ends_with("You've voted b. Waiting for ann to vote.\n")
 
     reply = send("ann", "vote b")
     expect reply.starts_with("ann has voted.\n") and reply.contains("-- The count --")
-    expect reply.contains("Losers to move: bob.\nbob passes.\n\n== Tuesday")
+    expect reply.contains("Losers to move: bob.\nbob splits h2 in two.\n\n== Tuesday")
     expect not (reply + receive("cy")).contains("Waiting for")
   })
 }
@@ -581,6 +587,7 @@ test "a game waits for the vote and the move of a player who's cut off" with sce
 
 test "a player who's been cut off for a turn time leaves, and may still rejoin" with scenarios {
   with_ten_second_turns(() => {
+    rigged.deal([likes_a, likes_a, likes_b])
     rejoin = start_game_with_tokens()[2]
     for name in ["ann", "bob"] { _ = send(name, "vote b") }
     wait(5s)  // The reads so far took most of a second.
@@ -593,11 +600,12 @@ test "a player who's been cut off for a turn time leaves, and may still rejoin" 
     expect count.ends_with("Waiting for cy to move.\n")
 
     // A read returns 100 ms after its text has arrived.
-    expect write_bytes("ann", "", 10s).bytes().starts_with("cy leaves.\ncy passes.\n\n== Tuesday")
+    news = write_bytes("ann", "", 10s).bytes()
+    expect news.starts_with("cy leaves.\nA bot plays for cy.\ncy splits h3 in two.\n\n== Tuesday")
     expect 10_000 <= checkpoint().at - cut.at - 100 <= 11_000
 
     _ = send("ann", "vote a")
-    expect send("bob", "vote a").contains("(3 for a, 0 for b)")
+    expect send("bob", "vote a").contains("(2 for a, 1 for b)")
     expect send("cy", rejoin).contains("Wednesday's menu:")
   })
 }
@@ -651,5 +659,55 @@ test "a drop, a rejoin and the others' votes all at once cost nobody a vote" wit
     expect send("phone", "vote b").contains("(2 for a, 1 for b)")
     wait(8s)  // A cut that was still being timed would have run out.
     expect receive("phone") == ""
+  })
+}
+
+// Starts a game in which only bob likes dish b, and returns the command that takes his seat back.
+fn start_game_against_bob() -> Text {
+  rigged.deal([likes_a, likes_b, likes_a])
+  start_game_with_tokens()[1]
+}
+
+test "a bot votes and moves for a player who has left, by their tastes" with scenarios {
+  with_server(() => {
+    _ = start_game_against_bob()
+    for news in [send("bob", "leave"), receive("ann"), receive("cy")] {
+      expect news == "bob leaves.\nA bot plays for bob.\n"
+    }
+
+    _ = send("ann", "vote a")
+    count = send("cy", "vote a")
+    expect count.contains("(2 for a, 1 for b)") and not count.contains("(bot)")
+    expect count.contains("Losers to move: bob.\nbob splits h2 in two.\n\n== Tuesday")
+  })
+}
+
+test "a bot doesn't change the vote of a player who has left" with scenarios {
+  with_server(() => {
+    _ = start_game_against_bob()
+    for line in ["vote a", "leave"] { _ = send("bob", line) }
+    _ = send("ann", "vote a")
+    count = send("cy", "vote a")
+    expect count.contains("(3 for a, 0 for b)") and not count.contains("Losers")
+  })
+}
+
+test "a player who left and is back votes for themselves in a vote that's still open"
+    with scenarios {
+  with_server(() => {
+    rejoin = start_game_against_bob()
+    _ = send("bob", "leave")
+    _ = send("ann", "vote a")
+    expect send("bob", rejoin).ends_with("Type vote a or vote b.\n")
+    expect send("cy", "vote a").contains("cy has voted. Waiting for bob to vote.\n")
+    expect send("bob", "vote a").contains("(3 for a, 0 for b)")
+  })
+}
+
+test "no bot plays for the last person to leave" with scenarios {
+  with_server(() => {
+    start_game()
+    for name in ["ann", "bob"] { _ = send(name, "leave") }
+    expect send("cy", "leave").ends_with("A bot plays for bob.\ncy leaves.\n")
   })
 }

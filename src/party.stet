@@ -2,6 +2,7 @@
 // deliver.
 import rate_limit { Bucket, BucketLimit }
 import sha256
+import ./bot
 import ./command { Action, Command }
 import ./game { Game, is_due }
 import ./menu
@@ -22,8 +23,8 @@ const arrival_size = 256
 pub type ClientId = distinct Int
 pub data Letter { to: ClientId, text: Text }
 
-// A game waits for a player who's cut off, but not for one who has left. Either keeps their seat
-// until it ends.
+// A game waits for a player who's cut off, and a bot plays for one who has left. Either keeps their
+// seat until it ends.
 type Presence = connected(ClientId) | cut_off(since: MonotonicTime) | left
 
 // Whoever has a member's token may take their seat.
@@ -32,6 +33,8 @@ type Member { name: Text, token: Token, presence: Presence }
 fn Member.client(self) -> ClientId? {
   if @presence is :connected(client) { client } else { none }
 }
+
+fn Member.is_played_by_bot(self) -> Bool { @presence is :left }
 
 // What a table has been waiting for: the end of the turn, or a player who's cut off. Each is given
 // one turn time.
@@ -145,8 +148,19 @@ pub fn Party.cut_off(edit self, client: ClientId) {
 }
 
 fn Party.see_off(edit self, seat: Seat) {
-  @announce("{@members[seat].name} leaves.")
-  if @game is none { _ = @members.remove(seat) } else { @members[seat].presence = :left }
+  name = @members[seat].name
+  @announce("{name} leaves.")
+  if @game is none {
+    _ = @members.remove(seat)
+    return
+  }
+
+  // If this is the last person, the table closes instead.
+  if @members.count(member => not member.is_played_by_bot()) > 1 {
+    @announce("A bot plays for {name}.")
+  }
+
+  @members[seat].presence = :left
 }
 
 pub fn Party.act(edit self, client: ClientId, action: Action) {
@@ -244,7 +258,10 @@ fn Party.vote(edit self, seat: Seat, side: Side) {
   is_first_vote = game.awaited().has(seat)
   game.vote(seat, side)
   reply = views.vote_taken(game, side)
-  if is_first_vote { @announce(views.vote_cast(game, @names(), @gone(), seat)) }
+  if is_first_vote {
+    @announce(views.vote_cast(game, @names(), @bot_seats(), seat))
+  }
+
   @tell(seat, reply)
 }
 
@@ -263,8 +280,8 @@ fn Party.report_move(edit self, seat: Seat, move: Move) {
   @open_turn()
 }
 
-// A turn is finished when all who have yet to act in it have left. A deserted table is about to
-// close, so its game isn't played out.
+// A turn is finished when only bots have yet to act in it. A deserted table is about to close,
+// so its game isn't played out.
 fn Party.end_finished_turns(edit self) {
   claim before Party.end_turn(party) {
     party.game is some(game) and every seat: Seat {
@@ -273,18 +290,35 @@ fn Party.end_finished_turns(edit self) {
   }
 
   if @is_deserted() { return }
-  while @game is some(game) and game.awaited().all(seat => @members[seat].presence is :left) {
+  while @game is some(game) and game.awaited().all(seat => @members[seat].is_played_by_bot()) {
     @end_turn()
   }
 }
 
-// Counts the votes that are in, or passes for the player whose move it is.
+// Has the bots vote and counts the votes, or moves for the seat whose turn it is. Bots don't vote
+// any sooner, so that a player who rejoins still has their own vote to cast.
 fn Party.end_turn(edit self) {
   edit game = @game else panic("there's no game")
   match game.phase {
-    :voting(_) => @report_lunch(game.serve())
-    :moving(movers) => @move(movers[0], :pass) catch _ { panic("a mover may always pass") }
+    :voting(_) => {
+      cast_bot_votes(edit game, @members)
+      @report_lunch(game.serve())
+    }
+    :moving(movers) => {
+      mover = movers[0]
+      is_bot = @members[mover].is_played_by_bot()
+      move = if is_bot { bot.choose_move(game.hydra, game.players, mover) } else { :pass }
+      @move(mover, move) catch _ { panic("a pass and a bot's move are always legal") }
+    }
     :over => panic("a finished game was kept")
+  }
+}
+
+fn cast_bot_votes(edit game: Game, members: [Member]) {
+  for seat in game.awaited() {
+    if members[seat].is_played_by_bot() {
+      game.vote(seat, bot.choose_side(game, seat)) catch _ { panic("there's no vote") }
+    }
   }
 }
 
@@ -296,16 +330,16 @@ fn Party.report_lunch(edit self, ballots: Ballots) {
 
 fn Party.open_turn(edit self) {
   game = @game else panic("there's no game")
-  (names, gone) = (@names(), @gone())
+  (names, bot_seats) = (@names(), @bot_seats())
   @turn_began = if game.phase is :over { none } else { Clock.monotonic() }
   match game.phase {
     :voting(_) => {
       @announce("\n{views.heading(game)}\n{views.board(game, names)}")
-      for seat in game.seats() { @tell(seat, views.prompt(game, names, gone, seat)) }
+      for seat in game.seats() { @tell(seat, views.prompt(game, names, bot_seats, seat)) }
     }
     :moving(movers) => {
-      @tell(movers[0], views.prompt(game, names, gone, movers[0]))
-      waiting = views.waiting_for(game, names, gone) else return
+      @tell(movers[0], views.prompt(game, names, bot_seats, movers[0]))
+      waiting = views.waiting_for(game, names, bot_seats) else return
       for seat in game.seats() {
         if seat != movers[0] { @tell(seat, waiting) }
       }
@@ -321,7 +355,7 @@ fn Party.open_turn(edit self) {
 
 fn Party.overview(self, seat: Seat) -> Text {
   game = @game else return @roll_call()
-  views.overview(game, @names(), @gone(), seat)
+  views.overview(game, @names(), @bot_seats(), seat)
 }
 
 fn Party.speech(self, seat: Seat, message: Str) -> Text { "<{@members[seat].name}> {message}" }
@@ -344,9 +378,9 @@ fn Party.seat_kept_for(self, token: Str) -> Seat? {
 
 fn Party.names(self) -> List<Text> { @members.map(member => member.name) }
 
-// The seats of the players who have left.
-fn Party.gone(self) -> List<Seat> {
-  List.filled_by(@members.size, seat => Seat(seat)).filter(seat => @members[seat].presence is :left)
+fn Party.bot_seats(self) -> List<Seat> {
+  seats = List.filled_by(@members.size, seat => Seat(seat))
+  seats.filter(seat => @members[seat].is_played_by_bot())
 }
 
 fn Party.tell(edit self, seat: Seat, text: Str) {

@@ -1,6 +1,7 @@
 import tasks
-import ./menu { Dish, Flavor, Meal, Tastes }
+import ./menu { Flavor, Tastes }
 import ./referee { lines_of }
+import ./rigged
 import ./seats { PlayerCount }
 
 fn token_for(seat: Int) -> Token {
@@ -14,11 +15,7 @@ fn party_with(players: PlayerCount, odd_one: Seat = 0, odd_tastes: [Flavor] = Fl
   for seat in 0..players { party.join(ClientId(seat), "p{seat}", token_for(seat)) }
   var tastes = List.filled(players, Tastes { worst_first: copy Flavor.all[..] })
   tastes[odd_one] = Tastes { worst_first: odd_tastes }
-  party.begin(Game(tastes, List.filled_by(7, day => Meal {
-    a: Dish.all[day],
-    b: Dish.all[14 - day],
-  })))
-
+  party.begin(Game(tastes, rigged.meals))
   party
 }
 
@@ -137,10 +134,13 @@ fn Twins.seen_by_others(self, mail: [Letter]) -> List<Letter> {
   mail[..end].filter(letter => letter.to != ClientId(@keeper))
 }
 
-fn twins_in_taste(players: PlayerCount, keeper: Seat) -> Twins {
+// This gives every flavor other points than the usual ranking does, but favors the same dishes.
+const kindred_tastes: List<Flavor> = [:slimy, :crunchy, :sour, :smoky, :sweet, :spicy]
+
+fn twins_in_taste(players: PlayerCount, keeper: Seat, tastes: [Flavor] = rigged.likes_a) -> Twins {
   Twins {
     one: party_with(players),
-    other: party_with(players, keeper, Flavor.all.reversed()),
+    other: party_with(players, keeper, tastes),
     keeper,
     reveal_mark: "== The bill ==",
   }
@@ -155,13 +155,39 @@ fn twins_in_vote(party: Party, keeper: Seat) -> Twins {
 
 fn Party.is_voting(self) -> Bool { @game?.phase is some(:voting(_)) }
 
-test "until the bill, nothing that others are sent depends on a player's tastes" (
+test "until the bill or a bot's vote for them, nothing that others read depends on a player's tastes" (
   players: PlayerCount,
-  keeper: Seat,
+  pick: Seat,
   steps: List<Step>,
 ) {
-  var twins = twins_in_taste(players, keeper % players)
-  for step in steps { twins.step(step) }
+  keeper = pick % players
+  var twins = twins_in_taste(players, keeper)
+  for step in steps {
+    is_telling = twins.one.has_bot_vote_for(keeper, step)
+    if is_telling { twins.reveal_mark = "-- The count --" }
+    twins.step(step)
+    if is_telling { return }
+  }
+}
+
+// Whether the step brings on a count for which the player has left without voting.
+fn Party.has_bot_vote_for(self, seat: Seat, step: Step) -> Bool {
+  game = @game else return false
+  var after = copy self
+  after.step(step)
+  has_left = @members[seat].presence is :left or (step == :leave(seat) and @is_connected(seat))
+  has_left and @is_voting() and game.awaited().has(seat) and after.turn() != @turn()
+}
+
+test "a bot shows which dish a player's tastes favor, and no more of them" (
+  players: PlayerCount,
+  pick: Seat,
+  steps: List<Step>,
+) {
+  keeper = pick % players
+  var twins = twins_in_taste(players, keeper, kindred_tastes)
+  for step in [Step.leave(keeper)] + steps { twins.step(step) }
+  while twins.one.game is not none { twins.step(:time_up) }
 }
 
 // Generated games seldom get this far.
@@ -224,7 +250,7 @@ test "a game is always waiting for someone who hasn't left" (
   for step in steps {
     party.step(step)
     game = party.game else return
-    expect party.is_deserted() or game.awaited().any(seat => not party.gone().has(seat))
+    expect party.is_deserted() or game.awaited().any(seat => not party.bot_seats().has(seat))
   }
 }
 
@@ -297,17 +323,17 @@ test "a player keeps their token through a game, and when others leave" (
 test "a player who has left still scores, and gives up their seat when the game ends" {
   var party = party_with(4)
   party.step(:leave(0))
-  for _ in 0..7 { party.step(:all_vote(0)) }
+  for _ in 0..7 { party.step(:all_vote(0b1111)) }
 
   week = party.read_by(3)
   expect week.count("-- The count --") == 7
-  expect lines_of(week).has("Total 22 22 22 22") and week.contains("Best fed: p0, p1, p2, p3!")
+  expect lines_of(week).has("Total 48 48 48 48") and week.contains("Best fed: p0, p1, p2, p3!")
   expect party.names() == ["p1", "p2", "p3"]
   expect party.rejoin(ClientId(0), token_for(0).text) fails :bad_token
 }
 
 test "a vote still counts after its player has left" {
-  var party = party_with(3)
+  var party = party_with(3, 2, rigged.likes_a)
   for step in [Step.vote(2, :b), :leave(2), :vote(0, :a), :vote(1, :b)] { party.step(step) }
   expect party.read_by(0).contains("(1 for a, 2 for b)")
 }

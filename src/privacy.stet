@@ -37,7 +37,7 @@ pub type View =
 
 type Outcome = shown(Text) | refused(Refusal)
 
-fn outcome_of(view: View, game: Game, names: [Text], gone: [Seat], viewer: Seat) -> Outcome {
+fn outcome_of(view: View, game: Game, names: [Text], bot_seats: [Seat], viewer: Seat) -> Outcome {
   :shown(match view {
     :heading => views.heading(game)
     :board => views.board(game, names)
@@ -45,10 +45,10 @@ fn outcome_of(view: View, game: Game, names: [Text], gone: [Seat], viewer: Seat)
       return :refused(refusal)
     }
     :tastes => views.tastes(game, viewer)
-    :overview => views.overview(game, names, gone, viewer)
-    :prompt => views.prompt(game, names, gone, viewer)
-    :waiting_for => views.waiting_for(game, names, gone) else ""
-    :vote_cast(voter) => views.vote_cast(game, names, gone, voter)
+    :overview => views.overview(game, names, bot_seats, viewer)
+    :prompt => views.prompt(game, names, bot_seats, viewer)
+    :waiting_for => views.waiting_for(game, names, bot_seats) else ""
+    :vote_cast(voter) => views.vote_cast(game, names, bot_seats, voter)
     :vote_taken(side) => views.vote_taken(game, side)
     :lunch(ballots) => views.lunch(game, names, viewer, ballots)
   })
@@ -59,7 +59,7 @@ pub fn views_keep_secrets(
   other: Game,
   viewer: Seat,
   names: [Text],
-  gone: [Seat],
+  bot_seats: [Seat],
   view: View,
 ) -> Bool fails nothing {
   proved require look_alike(one, other, viewer)
@@ -71,7 +71,8 @@ pub fn views_keep_secrets(
   }
 
   prove one.awaited() == other.awaited()
-  outcome_of(view, one, names, gone, viewer) == outcome_of(view, other, names, gone, viewer)
+  outcome_of(view, one, names, bot_seats, viewer)
+    == outcome_of(view, other, names, bot_seats, viewer)
 }
 
 // The rest shows that games which look alike go on doing so, and refuse the same commands. So a

@@ -1,0 +1,29 @@
+// Fixes the deal of the next game that's started, so that a test knows how its bots will play.
+import ./menu { Dish, Flavor, Meal }
+
+pub const meals: List<Meal> =
+  List.filled_by(7, day => Meal { a: Dish.all[day], b: Dish.all[14 - day] })
+
+// Rankings, worst first, that favor the same side of every one of those meals.
+pub const likes_a: List<Flavor> = Flavor.all.reversed()
+pub const likes_b: List<Flavor> = likes_a.reversed()
+
+// The players keep the order in which they sat down.
+pub fn deal(rankings: [List<Flavor>]) {
+  for at in 0..rankings.size { Random.below.answer_next(at) }
+  for ranking in rankings { shuffle_to(ranking.map(flavor => Int(flavor))) }
+  dishes = meals.flat_map(meal => [meal.a, meal.b]) + [Dish.kraken]
+  shuffle_to(dishes.map(dish => Int(dish)))
+}
+
+// Finds a shuffle's draws by undoing its swaps.
+fn shuffle_to(take order: List<Int>) {
+  var draws = List<Size>()
+  for at in reverse 0..order.size {
+    draw = order.find(at) else panic("an item is missing")
+    order.swap(at, draw)
+    draws.push(draw)
+  }
+
+  for draw in reverse draws { Random.below.answer_next(draw) }
+}
