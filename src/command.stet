@@ -17,7 +17,15 @@ pub type Command =
   | at_table(Action)
 
 // What a player can do once they're seated.
-pub type Action = look | say(Text) | start | vote(Side) | move(Move) | preview(Move)
+pub type Action =
+  | look
+  | say(Text)
+  | seat_bot(name: Text)
+  | dismiss_bot(name: Text)
+  | start
+  | vote(Side)
+  | move(Move)
+  | preview(Move)
 
 pub fn parse(line: [u8]) -> Command {
   text = (line.utf8() else fail Refusal.unreadable).replace("\t", " ").trim()
@@ -41,6 +49,10 @@ pub fn parse(line: [u8]) -> Command {
     ["look"] => :at_table(:look)
     ["say"] => fail Refusal.say_usage
     ["say", ..] => :at_table(:say(text["say".size..].trim()))
+    ["bot", name] => :at_table(:seat_bot(parse_name(name)))
+    ["bot", ..] => fail Refusal.bot_usage
+    ["dismiss", name] => :at_table(:dismiss_bot(name))
+    ["dismiss", ..] => fail Refusal.dismiss_usage
     ["start"] => :at_table(:start)
     ["vote", side] => :at_table(:vote(Side.from_name(side) else fail Refusal.vote_usage))
     ["vote", ..] => fail Refusal.vote_usage

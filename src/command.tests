@@ -10,6 +10,11 @@ expect parse(" Say  Crème brûlée, Bob?") == :at_table(:say("Crème brûlée, 
 expect parse("say") fails :say_usage
 expect parse("say hello\rbob has left") fails :unreadable
 expect parse([0xff]) fails :unreadable
+expect parse("Bot Rex") == :at_table(:seat_bot("rex"))
+expect parse(each("bot", "bot rex tib")) fails :bot_usage
+expect parse(each("bot (bot)", "bot {"a".repeat(17)}")) fails :bad_name
+expect parse("Dismiss Rex") == :at_table(:dismiss_bot("rex"))
+expect parse(each("dismiss", "dismiss rex tib")) fails :dismiss_usage
 expect parse("Vote B") == :at_table(:vote(:b))
 expect parse(each("vote", "vote c", "vote a b")) fails :vote_usage
 expect parse("sprout H12") == :at_table(:move(:sprout(12)))

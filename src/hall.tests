@@ -68,6 +68,13 @@ fn abandon(table_name: Str, last_line: Str = "") -> Text {
   offer.lines()[0]
 }
 
+// Cuts off the only person in a game with bots.
+fn abandon_to_bots(table_name: Str) {
+  client = connect()
+  for line in ["join ann {table_name}", "bot rex", "bot tib", "start"] { send(client, line) }
+  disconnect(client)
+}
+
 fn is_open(table_name: Str) -> Bool {
   shared_state.read(SharedHall, hall => hall.parties.has(table_name))
 }
@@ -78,6 +85,9 @@ test "a thousand tables are kept with nobody connected, and one more closes at o
   for last_line in ["", "leave", "quit"] {
     expect send(connect(), abandon("extra", last_line)) fails :bad_token
   }
+
+  abandon_to_bots("extra")
+  expect not is_open("extra")
 
   // A table with someone connected doesn't count, so a rejoin makes room.
   visitor = connect()

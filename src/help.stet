@@ -6,6 +6,8 @@ pub const welcome = """
 
 pub const commands = """
   join NAME [TABLE]   sit down at a table, which is "lunch" unless you name another
+  bot NAME            seat a computer player at your table, before a game
+  dismiss NAME        remove a computer player, before a game
   start               begin a game, with three to seven players
   vote a, vote b      choose a dish (you can change your mind until the count)
   sprout h2           after losing: split your head h2 in two
@@ -37,4 +39,9 @@ pub const rules = """
 
   POWER  Of all the ways that the table could vote, it's the number in which
   switching your vote would change the lunch.
+
+  BOTS  Type bot NAME to add a computer player, and dismiss NAME to remove it. A
+  bot votes for the dish that its own tastes favor, and sees nobody's secrets. If
+  it loses, it makes the graft that raises its power most, or sprouts if none
+  would. A bot also plays for anyone who leaves a game, until they rejoin.
   """

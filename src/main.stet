@@ -26,7 +26,14 @@ claim never uses Game.move except [Party.act, Party.end_turn]
 claim never uses Game.serve except [Party.end_turn]
 claim never uses Party.end_turn except [Party.call_time, Party.end_finished_turns]
 claim never uses Party.call_time except [Party.keep_time]
-claim never uses Party.see_off except [Party.leave, Party.cut_off, Party.keep_time]
+
+claim never uses Party.see_off except [
+  Party.leave,
+  Party.cut_off,
+  Party.keep_time,
+  Party.dismiss_bot,
+]
+
 claim never uses Party.leave except [Hall.run]
 
 // The exit code is 2 for a bad option, and 1 for any other failure.

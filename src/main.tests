@@ -711,3 +711,105 @@ test "no bot plays for the last person to leave" with scenarios {
     expect send("cy", "leave").ends_with("A bot plays for bob.\ncy leaves.\n")
   })
 }
+
+test "a bot sits down with no token, and anyone at its table may dismiss it" with scenarios {
+  hint = "Type bot NAME to add a computer player.\n"
+  with_server(() => {
+    expect send("ann", "join ann").ends_with("\nA game needs 2 more players. {hint}")
+    expect send("ann", "bot Rex")
+      == "rex sits down. At the table: ann, rex (bot).\nA game needs 1 more player. {hint}"
+    seat(["bob"])
+    _ = receive("ann")
+    expect send("bob", "dismiss rex") == "rex leaves.\n" and receive("ann") == "rex leaves.\n"
+    expect send("ann", "look") == "At the table: ann, bob.\n"
+  })
+}
+
+const six_bots = ["rex", "tib", "una", "vic", "wes", "yul"]
+
+fn seat_bots(names: [Str]) {
+  for name in names {
+    expect send("ann", "bot {name}").contains("{name} sits down.")
+  }
+}
+
+test "bots are refused as people are, and only a bot can be dismissed" with scenarios {
+  with_server(() => {
+    for line in ["bot rex", "dismiss rex"] {
+      expect send("ann", line).ends_with("! Sit down first: join NAME.\n")
+    }
+
+    seat(["ann"])
+    seat_bots(six_bots[..1])
+    _ = receive("dee")
+    for reply in [send("ann", "bot ann"), send("ann", "bot rex"), send("dee", "join rex")] {
+      expect reply == "! Someone at that table has that name.\n"
+    }
+
+    for name in ["ann", "zed", "(bot)"] {
+      expect send("ann", "dismiss {name}") == "! No bot at this table has that name.\n"
+    }
+
+    for word in ["bot", "dismiss"] { expect send("ann", word) == "! Type {word} NAME.\n" }
+    seat_bots(six_bots[1..])
+    for reply in [send("ann", "bot zed"), send("dee", "join dee")] {
+      expect reply == "! That table has seven players. Try another: join NAME TABLE.\n"
+    }
+
+    _ = send("ann", "start")
+    for line in ["bot zed", "dismiss rex", "dismiss zed"] {
+      expect send("ann", line) == "! The game has already started.\n"
+    }
+  })
+}
+
+test "of bots and a person who ask for the seventh seat at once, one gets it" with scenarios {
+  requests = [("ann", "bot zed"), ("bob", "bot zoe"), ("dee", "join dee")]
+  with_server(() => {
+    seat(["ann", "bob"])
+    seat_bots(six_bots[..4])
+    replies = simulate(only: [], () => tasks.map(requests, ((name, line)) => send(name, line)))
+    expect replies.count(reply => reply.contains("has seven players")) == 2
+  })
+}
+
+test "bots don't keep a table open before a game" with scenarios {
+  way = each("leave", "quit", "hang up")
+  with_server(() => {
+    rejoin = seat_with_token("ann")
+    seat_bots(six_bots)
+    if way != "hang up" { _ = send("ann", way) }
+    close("ann")
+    expect send("dee", "join dee").contains("dee sits down. At the table: dee.\n")
+    expect send("ann", rejoin).ends_with("is kept for that token.\n")
+  })
+}
+
+test "six bots play a week and stay for another, but not once their person has left"
+    with scenarios {
+  with_server(() => {
+    rejoin = seat_with_token("ann")
+    seat_bots(six_bots)
+    var week = send("ann", "start")
+    for _ in 0..7 {
+      week.add(send("ann", "vote a"))
+      if week.ends_with("or pass.\n") { week.add(send("ann", "pass")) }
+    }
+
+    totals = week.cut_text("\nTotal").1 else panic("there was no bill")
+    expect totals.lines()[0].words().count() == 7
+    expect not week.contains("Waiting for") and not week.contains("(bot)")
+    expect send("ann", "look").count(" (bot)") == 6
+
+    monday = send("ann", "start")
+    expect monday.contains(" ann\n") and six_bots.all(name => monday.contains(" {name}\n"))
+    close("ann")
+    wait(2s)
+    reply = send("ann", rejoin)
+    expect reply.contains("Monday's menu:") and reply.ends_with("Type vote a or vote b.\n")
+
+    expect send("ann", "leave") == "ann leaves.\n"
+    expect send("ann", rejoin).ends_with("is kept for that token.\n")
+    expect send("dee", "join dee").contains("dee sits down. At the table: dee.\n")
+  })
+}

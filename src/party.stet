@@ -25,16 +25,20 @@ pub data Letter { to: ClientId, text: Text }
 
 // A game waits for a player who's cut off, and a bot plays for one who has left. Either keeps their
 // seat until it ends.
-type Presence = connected(ClientId) | cut_off(since: MonotonicTime) | left
+type Presence = connected(ClientId) | cut_off(since: MonotonicTime) | left | bot
 
-// Whoever has a member's token may take their seat.
-type Member { name: Text, token: Token, presence: Presence }
+// Whoever has a member's token may take their seat, so a bot has none.
+type Member { name: Text, token: Token?, presence: Presence }
 
 fn Member.client(self) -> ClientId? {
   if @presence is :connected(client) { client } else { none }
 }
 
-fn Member.is_played_by_bot(self) -> Bool { @presence is :left }
+fn Member.is_kept_for(self, token: Str) -> Bool {
+  @token is some(own) and sha256.constant_time_eq(own.text, token)
+}
+
+fn Member.is_played_by_bot(self) -> Bool { @presence is :left | :bot }
 
 // What a table has been waiting for: the end of the turn, or a player who's cut off. Each is given
 // one turn time.
@@ -57,7 +61,7 @@ pub fn Party.new(turn_time: Duration) -> Party {
 
 pub fn Party.take_mail(edit self) -> List<Letter> { replace(edit @mail, []) }
 
-pub fn Party.is_deserted(self) -> Bool { @members.all(member => member.presence is :left) }
+pub fn Party.is_deserted(self) -> Bool { @members.all(member => member.is_played_by_bot()) }
 
 pub fn Party.is_attended(self) -> Bool { @members.any(member => member.presence is :connected(_)) }
 
@@ -67,6 +71,7 @@ pub fn Party.take_airtime(edit self, client: ClientId, command: Command) -> Bool
     :join(_, _) => (Seat.of(@members.size), arrival_size)
     :rejoin(_, token) => (@seat_kept_for(token), arrival_size)
     :at_table(:say(message)) => (some(@seat_of(client)), @speech(@seat_of(client), message).size)
+    :at_table(:seat_bot(_) | :dismiss_bot(_)) => (some(@seat_of(client)), arrival_size)
     else => return true
   }
 
@@ -87,24 +92,44 @@ pub fn Party.join(edit self, client: ClientId, name: Str, token: Token) {
   claim @members == if succeeds { old @members + [newcomer] } else { old @members }
 
   if @game is not none { fail Refusal.table_busy }
-  if @names().has(name) { fail Refusal.name_taken }
+  @admit(Member { name, token, presence: :connected(client) })
+}
+
+fn Party.seat_bot(edit self, name: Str) {
+  if @game is not none { fail Refusal.already_started }
+  @admit(Member { name, token: none, presence: :bot })
+}
+
+fn Party.admit(edit self, newcomer: Member) {
+  if @names().has(newcomer.name) { fail Refusal.name_taken }
   if @members.size >= max_players { fail Refusal.table_full }
-  @members.push(Member { name, token, presence: :connected(client) })
-  @announce("{name} sits down. {@roll_call()}")
+  @members.push(newcomer)
+  @announce("{newcomer.name} sits down. {@roll_call()}")
   @announce(@start_hint())
+}
+
+fn Party.dismiss_bot(edit self, name: Str) {
+  if @game is not none { fail Refusal.already_started }
+  seat = @members.find_where(member => member.name == name and member.presence is :bot)
+    else fail Refusal.no_such_bot
+  @see_off(seat)
+
+  // Those who move up a seat take their airtime along, or a dismissal would be charged to a
+  // neighbor.
+  for later in seat..@members.size { @airtime.swap(later, later + 1) }
 }
 
 // Returns the client that loses the seat, since a dead connection may still look open.
 pub fn Party.rejoin(edit self, client: ClientId, token: Str) -> ClientId? {
-  claim succeeds == (old @members).any(member => member.token.text == token)
+  claim succeeds == (old @members).any(member => member.token?.text == token)
   claim if succeeds {
-    @members.any(member => member.token.text == token and member.client() == client)
+    @members.any(member => member.token?.text == token and member.client() == client)
   }
 
   // No seat changes hands without its token, and nothing else about a seat changes.
   claim @members.size == old @members.size and every seat, member in old @members {
     @members[seat] == member
-      or (member.token.text == token
+      or (member.token?.text == token
         and @members[seat] == Member { ..member, presence: :connected(client) })
   }
 
@@ -178,6 +203,8 @@ pub fn Party.act(edit self, client: ClientId, action: Action) {
   match action {
     :look => @tell(seat, @overview(seat))
     :say(message) => @announce(@speech(seat, message))
+    :seat_bot(name) => @seat_bot(name)
+    :dismiss_bot(name) => @dismiss_bot(name)
     :start => @start()
     :vote(side) => @vote(seat, side)
     :move(move) => @move(seat, move)
@@ -285,7 +312,7 @@ fn Party.report_move(edit self, seat: Seat, move: Move) {
 fn Party.end_finished_turns(edit self) {
   claim before Party.end_turn(party) {
     party.game is some(game) and every seat: Seat {
-      if is_due(game, seat) { party.members.get(seat)?.presence is some(:left) }
+      if is_due(game, seat) { party.members.get(seat)?.presence is some(:left | :bot) }
     }
   }
 
@@ -347,7 +374,7 @@ fn Party.open_turn(edit self) {
     :over => {
       @announce("\n{views.bill(game, names)}")
       @game = none
-      @members.retain(member => member.presence is :connected(_))
+      @members.retain(member => member.presence is :connected(_) | :bot)
       @announce(@start_hint())
     }
   }
@@ -360,12 +387,21 @@ fn Party.overview(self, seat: Seat) -> Text {
 
 fn Party.speech(self, seat: Seat, message: Str) -> Text { "<{@members[seat].name}> {message}" }
 
-fn Party.roll_call(self) -> Text { "At the table: {@names().join(", ")}." }
+fn Party.roll_call(self) -> Text {
+  names = @members.map(member => if member.presence is :bot {
+    "{member.name} (bot)"
+  } else {
+    member.name
+  })
+
+  "At the table: {names.join(", ")}."
+}
 
 fn Party.start_hint(self) -> Text {
   missing = min_players - @members.size
   if missing <= 0 { return "Type start when everyone's here." }
-  "A game needs {missing.with_noun("more player", "more players")}."
+  players = missing.with_noun("more player", "more players")
+  "A game needs {players}. Type bot NAME to add a computer player."
 }
 
 fn Party.seat_of(self, client: ClientId) -> Seat {
@@ -373,7 +409,7 @@ fn Party.seat_of(self, client: ClientId) -> Seat {
 }
 
 fn Party.seat_kept_for(self, token: Str) -> Seat? {
-  Seat(try @members.find_where(member => sha256.constant_time_eq(member.token.text, token)))
+  Seat(try @members.find_where(member => member.is_kept_for(token)))
 }
 
 fn Party.names(self) -> List<Text> { @members.map(member => member.name) }

@@ -80,6 +80,8 @@ fn Party.pry(edit self, seat: Seat) {
     :look,
     :say("Well?"),
     :start,
+    :seat_bot("rex"),
+    :dismiss_bot("p{other - 1}"),
     :preview(:pass),
     :preview(:sprout(own)),
     :preview(:sprout(other)),

@@ -21,5 +21,8 @@ pub table Refusal | message: Str {
   vote_usage      | "Type vote a or vote b."
   move_usage      | "A move looks like one of these: sprout h2, graft h2 h5, graft h2 f1, pass."
   rejoin_usage    | "Type rejoin TABLE TOKEN, as you were shown when you sat down."
+  bot_usage       | "Type bot NAME."
+  dismiss_usage   | "Type dismiss NAME."
+  no_such_bot     | "No bot at this table has that name."
   bad_token       | "No seat at that table is kept for that token."
 }

@@ -305,3 +305,35 @@ test "coming and going uses airtime too, and a refused attempt uses none" {
   players[0].fetch()
   expect players[0].unread.sum(line => line.size + 1) <= 4 << 10
 }
+
+test "seating or dismissing a bot uses 256 bytes of the player's own airtime" {
+  var players = List.filled_by(2, number => visitor("{number}".repeat(16)))
+  for edit player in players { player.send("join {player.name}") }
+  for number in 2..6 { players[0].send("bot {"{number}".repeat(16)}") }
+  players[0].fetch()
+  players[0].unread.clear()
+  _ = tasks.sleep(1s)
+
+  name = "z".repeat(16)
+  for _ in 0..8 {
+    for verb in ["bot", "dismiss"] { players[1].send("{verb} {name}") }
+  }
+
+  expect not try_line(players[1].client, each("say x", "bot rex", "dismiss {"2".repeat(16)}"))
+  players[0].fetch()
+  expect players[0].unread.sum(line => line.size + 1) <= 4 << 10
+  players[0].send("bot rex")
+}
+
+test "a player who moves up to a dismissed bot's seat still pays for the dismissal" {
+  var ann = visitor("ann"), bob = visitor("bob"), cy = visitor("cy")
+  for line in ["join ann", "bot rex"] { ann.send(line) }
+  bob.send("join bob")
+  cy.send("join cy")
+  _ = tasks.sleep(1s)
+
+  for _ in 0..15 { bob.send("say {"x".repeat(256 - "<bob> ".size)}") }
+  bob.send("dismiss rex")
+  expect not try_line(bob.client, "say x")
+  cy.send("say x")
+}
