@@ -37,7 +37,7 @@ fn is_news(line: Str) -> Bool {
 }
 
 // The model's times are in seconds from the start of the game.
-type Standing = here | cut_off(at: Int) | left
+type Standing = here | cut_off(at: Int) | left | bot
 
 type Guest {
   name: Text,
@@ -46,6 +46,8 @@ type Guest {
   standing: Standing = :here,
   is_for_b: Bool? = none,
 }
+
+fn Guest.has_bot(self) -> Bool { @standing is :left | :bot }
 
 // `news` is what everyone who's here has yet to read.
 type Sitting {
@@ -70,13 +72,19 @@ fn favors_b(seat: Int, day: Int) -> Bool {
   points[1] > points[0]
 }
 
-fn start_sitting(count: Size) -> Sitting {
-  var guests = List.filled_by(count, number => {
+// The last `bots` of the guests are bots, whose clients never sit down.
+fn start_sitting(count: Size, bots: Size) -> Sitting {
+  var guests = List.filled_by(count - bots, number => {
     client = connect()
     send(client, "join p{number}")
     rejoin = receive(client).filter_map(line => line.cut_text("type: ").1.map(rest => "{rest}"))[0]
     Guest { name: "p{number}", client, rejoin }
   })
+
+  for number in guests.size..count {
+    send(guests[0].client, "bot p{number}")
+    guests.push(Guest { name: "p{number}", client: connect(), rejoin: "", standing: :bot })
+  }
 
   rigged.deal(List.filled_by(count, seat => ranking_at(seat)))
   send(guests[0].client, "start")
@@ -84,14 +92,14 @@ fn start_sitting(count: Size) -> Sitting {
   Sitting { guests, hydra: Model(count) }
 }
 
-fn Sitting.is_over(self) -> Bool { @day == 7 or @guests.all(guest => guest.standing == :left) }
+fn Sitting.is_over(self) -> Bool { @day == 7 or @guests.all(guest => guest.has_bot()) }
 
 fn Sitting.end_turn(edit self) {
   if @movers.is_empty() {
     @count_votes()
   } else {
     mover = @movers.remove(0)
-    move = if @guests[mover].standing == :left { @move_as_bot(mover) } else { "passes" }
+    move = if @guests[mover].has_bot() { @move_as_bot(mover) } else { "passes" }
     @news.push("{@guests[mover].name} {move}.")
   }
 
@@ -116,7 +124,7 @@ fn Sitting.move_as_bot(edit self, seat: Int) -> Text {
 fn Sitting.count_votes(edit self) {
   var votes = List<Bool>()
   for seat, edit guest in @guests {
-    votes.push(guest.is_for_b.take() else (guest.standing == :left and favors_b(seat, @day)))
+    votes.push(guest.is_for_b.take() else (guest.has_bot() and favors_b(seat, @day)))
   }
 
   has_b_won = @hydra.votes_for_b(@hydra.lowest_fork(), votes)
@@ -132,8 +140,8 @@ fn Sitting.count_votes(edit self) {
 }
 
 fn Sitting.is_waiting(self) -> Bool {
-  if @movers.first() is some(mover) { return @guests[mover].standing != :left }
-  @guests.any(guest => guest.is_for_b is none and guest.standing != :left)
+  if @movers.first() is some(mover) { return not @guests[mover].has_bot() }
+  @guests.any(guest => guest.is_for_b is none and not guest.has_bot())
 }
 
 fn Sitting.move_on(edit self) {
@@ -176,6 +184,7 @@ type Deed = vote_a | vote_b | pass | drop | leave | quit | rejoin
 // Skips a deed that the player is in no position to do.
 fn Sitting.act(edit self, seat: Int, deed: Deed) {
   client = @guests[seat].client
+  if @guests[seat].standing == :bot { return }
   if @is_over() or (deed != :rejoin and @guests[seat].standing != :here) { return }
   match deed {
     :vote_a | :vote_b => if @movers.is_empty() {
@@ -217,7 +226,7 @@ fn Sitting.expect_news(edit self) {
 // Once the game has ended, seats are only kept for those who are here.
 fn Sitting.expect_seats(self) {
   for guest in @guests {
-    if guest.standing == :here { continue }
+    if guest.standing is :here | :bot { continue }
     expect send(connect(), guest.rejoin) fails :bad_token
   }
 }
@@ -227,8 +236,8 @@ type Pause = Int where 1 <= it <= 12
 type Event = one(Chair, Deed) | all(Deed) | pause(Pause)
 
 // Each player's deed comes in a second of its own. The game is then left to run out.
-fn play_sitting(count: Size, events: [Event]) {
-  var sitting = start_sitting(count)
+fn play_sitting(count: Size, events: [Event], bots: Size = 0) {
+  var sitting = start_sitting(count, bots)
   for event in events {
     deeds: List<(Int, Deed)> = match event {
       :one(chair, deed) => [(chair % count, deed)]
@@ -259,6 +268,15 @@ test "whoever comes and goes, a game waits for the right players, for the right 
   events: List<Event>,
 ) {
   play_sitting(if is_large { 5 } else { 3 }, events)
+}
+
+test "so it does among bots, which vote and move as the rules say, and never alone" (
+  is_large: Bool,
+  pick: Chair,
+  events: List<Event>,
+) {
+  count = if is_large { 5 } else { 3 }
+  play_sitting(count, events, bots: 1 + pick % (count - 1))
 }
 
 test "so it does for a player who's cut off again and again, on any day and at any second" {

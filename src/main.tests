@@ -813,3 +813,58 @@ test "six bots play a week and stay for another, but not once their person has l
     expect send("dee", "join dee").contains("dee sits down. At the table: dee.\n")
   })
 }
+
+test "bots vote by their tastes at the count, and are never waited for" with scenarios {
+  with_server(() => {
+    seat(["host"])
+    _ = send("host", "bot rex")
+    seat(["ann"])
+    _ = send("host", "leave")
+    seat_bots(["tib"])
+
+    // Monday's dishes are worth 3 and 6 to rex, and 5 and 5 to tib.
+    rigged.deal([
+      [:crunchy, :spicy, :smoky, :slimy, :sour, :sweet],
+      likes_b,
+      [:crunchy, :spicy, :smoky, :sour, :sweet, :slimy],
+    ])
+    monday = send("ann", "start")
+    reply = send("ann", "vote a")
+    expect reply.starts_with("ann has voted.\n") and reply.contains("(2 for a, 1 for b)")
+    expect reply.contains("Losers to move: rex.\nrex grafts h1 onto the neck of h2.\n\n== Tuesday")
+    expect reply.contains("Power, out of 8 combinations: rex 8, ann 0, tib 0.")
+    for words in ["Waiting for", "rex has voted."] { expect not (monday + reply).contains(words) }
+  })
+}
+
+test "bots that lose move one after the other, each on the hydra that it finds" with scenarios {
+  with_server(() => {
+    seat(["ann"])
+    seat_bots(["rex", "tib"])
+    seat(["bob"])
+    rigged.deal([likes_a, likes_b, likes_b, likes_a])
+    for line in ["start", "vote a"] { _ = send("ann", line) }
+    var unread = send("bob", "vote a")
+    news = [
+      "a  (2 for a, 2 for b, tie goes to h1)",
+      "Losers to move: rex, tib.\nrex grafts h2 onto the neck of h3.\n",
+      "ann 8, rex 8, tib 0, bob 8.\ntib grafts h3 onto the neck of h4.\n\n== Tuesday",
+      "Power, out of 16 combinations: ann 8, rex 8, tib 8, bob 0.",
+    ]
+    for item in news {
+      unread = unread.cut_text(item).1 else panic("some news is missing")
+    }
+  })
+}
+
+test "a bot sprouts when no graft would raise its power" with scenarios {
+  with_server(() => {
+    seat(["ann"])
+    seat_bots(["rex", "tib"])
+    rigged.deal([likes_a, likes_a, likes_b])
+    _ = send("ann", "start")
+    for day in ["Tuesday", "Wednesday"] {
+      expect send("ann", "vote a").contains("move: tib.\ntib splits h3 in two.\n\n== {day}")
+    }
+  })
+}
