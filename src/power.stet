@@ -1,7 +1,16 @@
 // Real voting power, found by trying every combination of votes. There are at most 128.
+import arrays
 import ./neck { Branch }
-import ./seats { PlayerCount, Seat }
-import ./voting { Ballots, choice, rightful_vote, switched, vote_of }
+import ./seats { PlayerCount, Seat, max_players }
+import ./voting { Ballots, Side, birth, choice, first_born, rightful_vote, switched }
+
+const max_combinations = 1 << max_players
+
+// What a head or a fork votes for in each combination.
+type Outcomes = [Side; max_combinations]
+
+const choices: [Outcomes; max_players] =
+  arrays.filled_by(seat => arrays.filled_by(ballots => choice(ballots, seat)))
 
 pub fn combination_count(players: PlayerCount) -> Int { 1 << players }
 
@@ -25,10 +34,43 @@ pub fn power_of(neck: Branch, players: PlayerCount, seat: Seat) -> Int {
     every ballots in 0..1 << players { not changes_result(neck, ballots, seat) }
   }
 
+  outcomes = poll(neck).outcomes
   var swings = 0
   for ballots in 0..combination_count(players) {
-    if vote_of(neck, ballots) != vote_of(neck, switched(ballots, seat)) { swings += 1 }
+    if outcomes[ballots] != outcomes[switched(ballots, seat)] { swings += 1 }
   }
 
   swings
+}
+
+data Poll { oldest_head: Int, outcomes: Outcomes }
+
+// Counts every combination in one walk of the neck, since a bot weighs hundreds of grafts for a
+// move.
+fn poll(branch: Branch) -> Poll {
+  claim result.oldest_head == birth(branch)
+  claim every ballots: Ballots { result.outcomes[ballots] == rightful_vote(branch, ballots) }
+
+  match branch {
+    :head(head) => Poll { oldest_head: head.number, outcomes: choices[head.owner] }
+    :fork(_, [one, other]) => older(poll(one), poll(other))
+    :fork(_, branches) => majority(branches.map(inner => poll(inner)))
+  }
+}
+
+// Most forks have two branches, and then the older always decides.
+fn older(one: Poll, other: Poll) -> Poll {
+  if one.oldest_head <= other.oldest_head { one } else { other }
+}
+
+fn majority(polls: [Poll]) -> Poll {
+  var decided = polls.min_by(each => each.oldest_head) else panic("a fork has no branches")
+  for ballots in 0..max_combinations {
+    for_a = polls.count(each => each.outcomes[ballots] == :a)
+    if 2 * for_a != polls.size {
+      decided.outcomes[ballots] = if 2 * for_a > polls.size { :a } else { :b }
+    }
+  }
+
+  decided
 }
