@@ -351,7 +351,7 @@ fn cast_bot_votes(edit game: Game, members: [Member]) {
 
 fn Party.report_lunch(edit self, ballots: Ballots) {
   game = @game else panic("there's no game")
-  for seat in game.seats() { @tell(seat, views.lunch(game, @names(), seat, ballots)) }
+  for seat in @listeners() { @tell(seat, views.lunch(game, @names(), seat, ballots)) }
   @open_turn()
 }
 
@@ -362,7 +362,7 @@ fn Party.open_turn(edit self) {
   match game.phase {
     :voting(_) => {
       @announce("\n{views.heading(game)}\n{views.board(game, names)}")
-      for seat in game.seats() { @tell(seat, views.prompt(game, names, bot_seats, seat)) }
+      for seat in @listeners() { @tell(seat, views.prompt(game, names, bot_seats, seat)) }
     }
     :moving(movers) => {
       @tell(movers[0], views.prompt(game, names, bot_seats, movers[0]))
@@ -414,9 +414,13 @@ fn Party.seat_kept_for(self, token: Str) -> Seat? {
 
 fn Party.names(self) -> List<Text> { @members.map(member => member.name) }
 
-fn Party.bot_seats(self) -> List<Seat> {
-  seats = List.filled_by(@members.size, seat => Seat(seat))
-  seats.filter(seat => @members[seat].is_played_by_bot())
+fn Party.bot_seats(self) -> List<Seat> { @seats_where(member => member.is_played_by_bot()) }
+
+// Views take time to draw, so they aren't drawn for the other seats.
+fn Party.listeners(self) -> List<Seat> { @seats_where(member => member.presence is :connected(_)) }
+
+fn Party.seats_where(self, is_wanted: fn(Member) -> Bool) -> List<Seat> {
+  List.filled_by(@members.size, seat => Seat(seat)).filter(seat => is_wanted(@members[seat]))
 }
 
 fn Party.tell(edit self, seat: Seat, text: Str) {

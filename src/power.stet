@@ -64,9 +64,14 @@ fn older(one: Poll, other: Poll) -> Poll {
 }
 
 fn majority(polls: [Poll]) -> Poll {
+  // With the loops in this order, the inner one is vectorized.
+  var counts = [0; max_combinations]
+  for each in polls {
+    for ballots in 0..max_combinations { counts[ballots] += Int(each.outcomes[ballots] == :a) }
+  }
+
   var decided = polls.min_by(each => each.oldest_head) else panic("a fork has no branches")
-  for ballots in 0..max_combinations {
-    for_a = polls.count(each => each.outcomes[ballots] == :a)
+  for ballots, for_a in counts {
     if 2 * for_a != polls.size {
       decided.outcomes[ballots] = if 2 * for_a > polls.size { :a } else { :b }
     }
