@@ -90,6 +90,43 @@ fn abandon_tables(port: net.Port) {
   if kept != 1000 { panic("the server kept the wrong number of tables") }
 }
 
+fn start_with_six_bots(port: net.Port, table_name: Str) -> Player {
+  var player = Player { socket: net.connect("127.0.0.1", port) }
+  player.send("join ann {table_name}")
+  for number in 0..6 { player.send("bot bot{number}") }
+  player.send("start")
+  _ = player.read_past("Type vote a or vote b.")
+  player
+}
+
+fn Player.look_promptly(edit self) {
+  asked = Clock.monotonic()
+  @send("look")
+  _ = @read_past("At the table: dee.")
+  if Clock.monotonic() - asked > 100ms { panic("bots held up another table") }
+}
+
+// A hundred tables play a lunch a second, all at the same moment, and a look comes right behind.
+fn look_among_bots(port: net.Port) {
+  var onlooker = Player { socket: net.connect("127.0.0.1", port) }
+  onlooker.send("join dee quiet")
+  _ = onlooker.read_past("computer player.")
+  var players = tasks.map_index(100, number => start_with_six_bots(port, "bots{number}"))
+  began = Clock.monotonic()
+  for day in 1..=7 {
+    _ = tasks.sleep(began + 1s * day - Clock.monotonic())
+    for player in players { player.send("vote a\nsay Done.") }
+    onlooker.look_promptly()
+    for edit player in players {
+      news = player.read_past("<ann> Done.")
+      if not news.contains("-- The count --") { panic("a lunch wasn't served") }
+      if news.contains("Your move:") { player.send("pass") }
+    }
+
+    onlooker.look_promptly()
+  }
+}
+
 fn main() {
   program = Env.get("PROGRAM") else panic("PROGRAM isn't set")
   port = settings.port("PORT") else panic("PORT isn't set")
@@ -99,6 +136,7 @@ fn main() {
   if Exec.stream(server, :output)?.next() is none { panic("the server didn't start") }
 
   _ = tasks.map_index(table_count, number => play_week(port, "table{number}"))
+  look_among_bots(port)
   abandon_tables(port)
 
   // On Windows, :term is a kill.
