@@ -1,8 +1,9 @@
 // A whole hydra, and the two ways in which it changes: sprouting and grafting. Each makes a new
 // hydra, which is cheap at a few dozen heads, so a refused move can't leave one half changed.
 import ./neck { Branch, Head, Part, crowd_at, has_no_stumps, paths_to, paths_via }
+import ./power { alike_in_power, rightful_power }
 import ./refusal { Refusal }
-import ./seats { PlayerCount, min_players }
+import ./seats { PlayerCount, Seat, min_players }
 
 pub type Hydra {
   pub readonly neck: Branch,
@@ -14,7 +15,10 @@ pub type Hydra {
   // No head is detached, and the neck has no loop: exactly one path leads to each head, and no more
   // than one to a fork.
   claim every head: Head { paths_to(@neck, :head(head)) == Int(@heads.has(head)) }
-  claim every fork: Int { paths_to(@neck, :fork(fork)) <= Int(fork <= @forks_grown) }
+  claim every fork: Int {
+    paths_to(@neck, :fork(fork)) <= Int(1 <= fork <= @forks_grown)
+  }
+  claim @forks_grown >= 1
   claim has_no_stumps(@neck)
 
 // Each player starts with one head, and all of them are on one fork.
@@ -62,6 +66,15 @@ pub fn Hydra.after_sprout(self, head: Head) -> Hydra {
   }
 
   claim result.forks_grown == @forks_grown + 1
+
+  // Nobody's power changes.
+  claim every players: PlayerCount {
+    every seat: Seat {
+      rightful_power(result.neck, players, seat) == rightful_power(@neck, players, seat)
+    }
+  } by {
+    alike_in_power(result.neck, @neck, players, seat)
+  }
 
   twin = Head { number: @heads.size + 1, owner: head.owner }
   forks_grown = @forks_grown + 1

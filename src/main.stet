@@ -21,8 +21,10 @@ data Options is cli.Cli {
 // The claims on these functions say who may do what, so nothing may go round them.
 claim never uses Party.join except [Hall.run]
 claim never uses Party.act except [Hall.run]
-claim never uses Game.vote except [Party.act, Party.end_turn]
-claim never uses Game.move except [Party.act, Party.end_turn]
+claim never uses Party.vote except [Party.act]
+claim never uses Party.move except [Party.act]
+claim never uses Game.vote except [Party.vote, Party.end_turn]
+claim never uses Game.move except [Party.move, Party.end_turn]
 claim never uses Game.serve except [Party.end_turn]
 claim never uses Party.end_turn except [Party.call_time, Party.end_finished_turns]
 claim never uses Party.call_time except [Party.keep_time]

@@ -1,5 +1,6 @@
 // The branching neck, and the two edits that every move is made from.
 import ./seats { Seat }
+import ./voting { votes_alike }
 
 // Heads are numbered in order of birth, so a lower number is older.
 pub data Head { number: Int, owner: Seat }
@@ -113,6 +114,11 @@ pub fn Branch.with_head(self, head: Head, onto: Part, new_fork: Int) -> Branch {
             0
           })
     }
+  }
+
+  // A twin on its elder's neck changes no vote.
+  claim if onto is :head(host) and host.owner == head.owner and host.number < head.number {
+    votes_alike(result, self)
   }
 
   :fork(number, branches) = self else return :fork(new_fork, [copy self, :head(head)])

@@ -29,6 +29,7 @@ type Presence = connected(ClientId) | cut_off(since: MonotonicTime) | left | bot
 
 // Whoever has a member's token may take their seat, so a bot has none.
 type Member { name: Text, token: Token?, presence: Presence }
+  claim if @presence is :bot { @token is none }
 
 fn Member.client(self) -> ClientId? {
   if @presence is :connected(client) { client } else { none }
@@ -39,6 +40,11 @@ fn Member.is_kept_for(self, token: Str) -> Bool {
 }
 
 fn Member.is_played_by_bot(self) -> Bool { @presence is :left | :bot }
+
+// The same, for claims.
+spec fn is_bots_seat(members: [Member], seat: Seat) -> Bool {
+  members.get(seat)?.presence is some(:left | :bot)
+}
 
 // What a table has been waiting for: the end of the turn, or a player who's cut off. Each is given
 // one turn time.
@@ -96,6 +102,13 @@ pub fn Party.join(edit self, client: ClientId, name: Str, token: Token) {
 }
 
 fn Party.seat_bot(edit self, name: Str) {
+  claim succeeds
+    == (old @game is none
+      and old @members.size < 7
+      and (old @members).all(member => member.name != name))
+  spec newcomer = Member { name, token: none, presence: :bot }
+  claim @members == if succeeds { old @members + [newcomer] } else { old @members }
+
   if @game is not none { fail Refusal.already_started }
   @admit(Member { name, token: none, presence: :bot })
 }
@@ -109,6 +122,12 @@ fn Party.admit(edit self, newcomer: Member) {
 }
 
 fn Party.dismiss_bot(edit self, name: Str) {
+  // No person is ever dismissed, and no bot during a game.
+  spec found = (old @members).find(Member { name, token: none, presence: :bot })
+  claim succeeds == (old @game is none and found is not none)
+  claim @members
+    == if succeeds and found is some(at) { (old @members).without(at) } else { old @members }
+
   if @game is not none { fail Refusal.already_started }
   seat = @members.find_where(member => member.name == name and member.presence is :bot)
     else fail Refusal.no_such_bot
@@ -189,14 +208,13 @@ fn Party.see_off(edit self, seat: Seat) {
 }
 
 pub fn Party.act(edit self, client: ClientId, action: Action) {
-  // A client only votes and moves for its own seat, and as it asked. The table may pass for a
-  // player.
-  claim before Game.vote(_, voter, side) {
+  // A client only votes and moves for its own seat, and as it asked.
+  claim before Party.vote(_, voter, side) {
     action == :vote(side) and (old @members).get(voter)?.client() == client
   }
 
-  claim before Game.move(_, mover, move) {
-    move is :pass or (action == :move(move) and (old @members).get(mover)?.client() == client)
+  claim before Party.move(_, mover, move) {
+    action == :move(move) and (old @members).get(mover)?.client() == client
   }
 
   seat = @seat_of(client)
@@ -281,6 +299,8 @@ fn Party.begin(edit self, take game: Game) {
 }
 
 fn Party.vote(edit self, seat: Seat, side: Side) {
+  claim before Game.vote(_, voter, cast) { voter == seat and cast == side }
+
   edit game = @game else fail Refusal.not_started
   is_first_vote = game.awaited().has(seat)
   game.vote(seat, side)
@@ -293,6 +313,8 @@ fn Party.vote(edit self, seat: Seat, side: Side) {
 }
 
 fn Party.move(edit self, seat: Seat, move: Move) {
+  claim before Game.move(_, mover, made) { mover == seat and made == move }
+
   edit game = @game else fail Refusal.not_started
   game.move(seat, move)
   @report_move(seat, move)
@@ -312,7 +334,7 @@ fn Party.report_move(edit self, seat: Seat, move: Move) {
 fn Party.end_finished_turns(edit self) {
   claim before Party.end_turn(party) {
     party.game is some(game) and every seat: Seat {
-      if is_due(game, seat) { party.members.get(seat)?.presence is some(:left | :bot) }
+      if is_due(game, seat) { is_bots_seat(party.members, seat) }
     }
   }
 
@@ -325,6 +347,30 @@ fn Party.end_finished_turns(edit self) {
 // Has the bots vote and counts the votes, or moves for the seat whose turn it is. Bots don't vote
 // any sooner, so that a player who rejoins still has their own vote to cast.
 fn Party.end_turn(edit self) {
+  // A bot only casts a vote that's missing, in its own seat or that of a player who has left.
+  claim before Game.vote(game, voter, side) {
+    is_bots_seat(old @members, voter)
+      and is_due(game, voter)
+      and side == bot.choose_side(game, voter)
+  }
+
+  // No bot misses a count.
+  claim before Game.serve(game) {
+    every seat: Seat {
+      not (is_due(game, seat) and is_bots_seat(old @members, seat))
+    }
+  }
+
+  // A bot moves for those seats, and anyone else passes.
+  claim before Game.move(game, mover, move) {
+    move
+      == if is_bots_seat(old @members, mover) {
+        bot.choose_move(game.hydra, game.players, mover)
+      } else {
+        :pass
+      }
+  }
+
   edit game = @game else panic("there's no game")
   match game.phase {
     :voting(_) => {
@@ -335,7 +381,8 @@ fn Party.end_turn(edit self) {
       mover = movers[0]
       is_bot = @members[mover].is_played_by_bot()
       move = if is_bot { bot.choose_move(game.hydra, game.players, mover) } else { :pass }
-      @move(mover, move) catch _ { panic("a pass and a bot's move are always legal") }
+      game.move(mover, move) catch _ { panic("a pass and a bot's move are always legal") }
+      @report_move(mover, move)
     }
     :over => panic("a finished game was kept")
   }

@@ -2,7 +2,7 @@
 import arrays
 import ./neck { Branch }
 import ./seats { PlayerCount, Seat, max_players }
-import ./voting { Ballots, Side, birth, choice, first_born, rightful_vote, switched }
+import ./voting { Ballots, Side, birth, choice, first_born, rightful_vote, switched, votes_alike }
 
 const max_combinations = 1 << max_players
 
@@ -25,9 +25,14 @@ pub spec fn changes_result(neck: Branch, ballots: Ballots, seat: Seat) -> Bool {
   rightful_vote(neck, ballots) != rightful_vote(neck, switched(ballots, seat))
 }
 
+// The rule of power, for claims.
+pub spec fn rightful_power(neck: Branch, players: PlayerCount, seat: Seat) -> Int {
+  range_list(0, 1 << players).count(ballots => changes_result(neck, ballots, seat))
+}
+
 // The number of combinations in which this player would change the result by switching their vote.
 pub fn power_of(neck: Branch, players: PlayerCount, seat: Seat) -> Int {
-  claim result == range_list(0, 1 << players).count(ballots => changes_result(neck, ballots, seat))
+  claim result == rightful_power(neck, players, seat)
 
   // A player is only told that they're powerless if their vote can never matter.
   claim if result == 0 {
@@ -41,6 +46,11 @@ pub fn power_of(neck: Branch, players: PlayerCount, seat: Seat) -> Int {
   }
 
   swings
+}
+
+pub proof fn alike_in_power(one: Branch, other: Branch, players: PlayerCount, seat: Seat) {
+  require votes_alike(one, other)
+  claim rightful_power(one, players, seat) == rightful_power(other, players, seat)
 }
 
 data Poll { oldest_head: Int, outcomes: Outcomes }
@@ -64,10 +74,29 @@ fn older(one: Poll, other: Poll) -> Poll {
 }
 
 fn majority(polls: [Poll]) -> Poll {
+  spec eldest = polls.find_min_by(each => each.oldest_head) else 0
+  claim polls.size > 0 and result.oldest_head == polls[eldest].oldest_head
+  claim every ballots: Ballots {
+    lead = 2 * polls.count(each => each.outcomes[ballots] == :a) - polls.size
+    result.outcomes[ballots]
+      == if lead == 0 { polls[eldest].outcomes[ballots] } else if lead > 0 { :a } else { :b }
+  }
+
   // With the loops in this order, the inner one is vectorized.
   var counts = [0; max_combinations]
-  for each in polls {
-    for ballots in 0..max_combinations { counts[ballots] += Int(each.outcomes[ballots] == :a) }
+  for at, each in polls {
+    invariant every ballots: Ballots {
+      counts[ballots] == polls[..at].count(done => done.outcomes[ballots] == :a)
+    }
+
+    spec earlier = counts
+    for ballots in 0..max_combinations {
+      invariant every other: Ballots {
+        counts[other] == earlier[other] + Int(other < ballots and each.outcomes[other] == :a)
+      }
+
+      counts[ballots] += Int(each.outcomes[ballots] == :a)
+    }
   }
 
   var decided = polls.min_by(each => each.oldest_head) else panic("a fork has no branches")

@@ -1,5 +1,6 @@
 // Proves that what a player is shown of a game doesn't depend on anyone else's secrets. Nothing
 // calls this code. When you add a view, add it to `View`.
+import ./bot
 import ./game { Game }
 import ./move { Move }
 import ./refusal { Refusal }
@@ -73,6 +74,14 @@ pub fn views_keep_secrets(
   prove one.awaited() == other.awaited()
   outcome_of(view, one, names, bot_seats, viewer)
     == outcome_of(view, other, names, bot_seats, viewer)
+}
+
+// Nor does what a bot does in a seat depend on anyone else's secrets.
+pub proof fn bots_never_cheat(one: Game, other: Game, seat: Seat) {
+  require look_alike(one, other, seat) and one.phase is not :over
+  claim bot.choose_side(one, seat) == bot.choose_side(other, seat)
+  claim bot.choose_move(one.hydra, one.players, seat)
+    == bot.choose_move(other.hydra, other.players, seat)
 }
 
 // The rest shows that games which look alike go on doing so, and refuse the same commands. So a

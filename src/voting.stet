@@ -111,6 +111,12 @@ pub spec fn first_born(branches: [Branch]) -> Int {
   branches.find_min_by(branch => birth(branch)) else 0
 }
 
+// Either branch could take the other's place on a fork, and no count would change.
+pub spec fn votes_alike(one: Branch, other: Branch) -> Bool {
+  birth(one) == birth(other)
+    and every ballots: Ballots { rightful_vote(one, ballots) == rightful_vote(other, ballots) }
+}
+
 // A dish that everyone votes for is served.
 pub proof fn unanimity_wins(branch: Branch, ballots: Ballots, side: Side) {
   require has_no_stumps(branch)
