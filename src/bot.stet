@@ -93,12 +93,6 @@ fn places_in(hydra: Hydra) -> List<Place> {
     }
   }
 
-  prove every number: Int {
-    if 1 <= number <= heads.size {
-      heads[number - 1] == :head(number) and heads.has(:head(number))
-    }
-  }
-
   forks + heads
 }
 

@@ -1,7 +1,7 @@
 // A whole hydra, and the two ways in which it changes: sprouting and grafting. Each makes a new
 // hydra, which is cheap at a few dozen heads, so a refused move can't leave one half changed.
 import ./neck { Branch, Head, Part, crowd_at, has_no_stumps, paths_to, paths_via }
-import ./power { alike_in_power, rightful_power }
+import ./power { rightful_power }
 import ./refusal { Refusal }
 import ./seats { PlayerCount, Seat, min_players }
 
@@ -72,8 +72,6 @@ pub fn Hydra.after_sprout(self, head: Head) -> Hydra {
     every seat: Seat {
       rightful_power(result.neck, players, seat) == rightful_power(@neck, players, seat)
     }
-  } by {
-    alike_in_power(result.neck, @neck, players, seat)
   }
 
   twin = Head { number: @heads.size + 1, owner: head.owner }

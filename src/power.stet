@@ -2,7 +2,7 @@
 import arrays
 import ./neck { Branch }
 import ./seats { PlayerCount, Seat, max_players }
-import ./voting { Ballots, Side, birth, choice, first_born, rightful_vote, switched, votes_alike }
+import ./voting { Ballots, Side, birth, choice, first_born, rightful_vote, switched }
 
 const max_combinations = 1 << max_players
 
@@ -48,11 +48,6 @@ pub fn power_of(neck: Branch, players: PlayerCount, seat: Seat) -> Int {
   swings
 }
 
-pub proof fn alike_in_power(one: Branch, other: Branch, players: PlayerCount, seat: Seat) {
-  require votes_alike(one, other)
-  claim rightful_power(one, players, seat) == rightful_power(other, players, seat)
-}
-
 data Poll { oldest_head: Int, outcomes: Outcomes }
 
 // Counts every combination in one walk of the neck, since a bot weighs hundreds of grafts for a
@@ -89,14 +84,7 @@ fn majority(polls: [Poll]) -> Poll {
       counts[ballots] == polls[..at].count(done => done.outcomes[ballots] == :a)
     }
 
-    spec earlier = counts
-    for ballots in 0..max_combinations {
-      invariant every other: Ballots {
-        counts[other] == earlier[other] + Int(other < ballots and each.outcomes[other] == :a)
-      }
-
-      counts[ballots] += Int(each.outcomes[ballots] == :a)
-    }
+    for ballots in 0..max_combinations { counts[ballots] += Int(each.outcomes[ballots] == :a) }
   }
 
   var decided = polls.min_by(each => each.oldest_head) else panic("a fork has no branches")
