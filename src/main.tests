@@ -445,7 +445,8 @@ test "a player who's being slowed isn't dropped when three rivals talk at once" 
 }
 
 // A rival talks on the connection that they have, on a new one, or as a newcomer who then leaves.
-type Entrance = stay | rejoin | drop_in
+// Or they have a bot come and go.
+type Entrance = stay | rejoin | drop_in | bot
 type Rival = Int where 0 <= it < 6
 type Rant { rival: Rival, entrance: Entrance, start_ms: u8, is_terse: Bool }
 type Uproar = List<Rant> where it.size <= 16
@@ -458,6 +459,10 @@ fn Rant.deliver(self, number: Int, rejoins: [Text]) {
     :stay => send_and_listen("rival{rival}", words, 0s)
     :rejoin => send_and_listen("new{number}", "{rejoins[rival]}\n{words}", 0s)
     :drop_in => send_and_listen("new{number}", "join new{number}\n{words}leave\n", 0s)
+    :bot => {
+      name = "{number}".pad_end(16, 'x')
+      send_and_listen("rival{rival}", "bot {name}\ndismiss {name}\n".repeat(14), 0s)
+    }
   }
 }
 
