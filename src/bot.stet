@@ -3,7 +3,7 @@ import ./game { Game }
 import ./hydra { Hydra }
 import ./menu { worth }
 import ./move { Move, Place, after_move, is_legal, part_at }
-import ./neck { Head, paths_to }
+import ./neck { paths_to }
 import ./power { power_of, rightful_power }
 import ./seats { PlayerCount, Seat }
 import ./voting { Side }

@@ -1,16 +1,23 @@
 // Real voting power, found by trying every combination of votes. There are at most 128.
-import arrays
 import ./neck { Branch }
 import ./seats { PlayerCount, Seat, max_players }
-import ./voting { Ballots, Side, birth, choice, first_born, rightful_vote, switched }
+import ./voting { Ballots, Side, birth, choice, rightful_vote, switched }
 
 const max_combinations = 1 << max_players
 
 // What a head or a fork votes for in each combination.
 type Outcomes = [Side; max_combinations]
 
-const choices: [Outcomes; max_players] =
-  arrays.filled_by(seat => arrays.filled_by(ballots => choice(ballots, seat)))
+const choices = choices_by_seat()
+
+fn choices_by_seat() -> [Outcomes; max_players] {
+  var sides = [[Side.a; max_combinations]; max_players]
+  for seat in 0..max_players {
+    for ballots in 0..max_combinations { sides[seat][ballots] = choice(ballots, seat) }
+  }
+
+  sides
+}
 
 pub fn combination_count(players: PlayerCount) -> Int { 1 << players }
 
