@@ -116,23 +116,32 @@ fn Party.step(edit self, step: Step) {
   }
 }
 
+table Telling | mark: Str {
+  count       | "-- The count --"
+  bill        | "== The bill =="
+}
+
 // The same table in two worlds, which differ only in a secret of `keeper`'s. Nobody else may be
-// able to tell them apart until a letter has `reveal_mark` in it.
-type Twins { one: Party, other: Party, keeper: Seat, reveal_mark: Text, is_out: Bool = false }
+// able to tell them apart until the `telling`.
+type Twins { one: Party, other: Party, keeper: Seat, telling: Telling, is_out: Bool = false }
 
 fn Twins.step(edit self, step: Step) { @step_apart(step, step) }
 
 fn Twins.step_apart(edit self, step: Step, other_step: Step) {
   if @is_out { return }
+  (was_voting, turn) = (@one.is_voting(), @one.turn())
   @one.step(step)
   @other.step(other_step)
   (mail, other_mail) = (@one.take_mail(), @other.take_mail())
   expect @seen_by_others(mail) == @seen_by_others(other_mail)
-  @is_out = mail.any(letter => letter.text.contains(@reveal_mark))
+  @is_out = match @telling {
+    :count => was_voting and @one.turn() != turn
+    :bill => @one.game is none
+  }
 }
 
 fn Twins.seen_by_others(self, mail: [Letter]) -> List<Letter> {
-  end = mail.find_where(letter => letter.text.contains(@reveal_mark)) else mail.size
+  end = mail.find_where(letter => letter.text.contains(@telling.mark)) else mail.size
   mail[..end].filter(letter => letter.to != ClientId(@keeper))
 }
 
@@ -144,13 +153,13 @@ fn twins_in_taste(players: PlayerCount, keeper: Seat, tastes: [Flavor] = rigged.
     one: party_with(players),
     other: party_with(players, keeper, tastes),
     keeper,
-    reveal_mark: "== The bill ==",
+    telling: :bill,
   }
 }
 
 // The keeper votes a in one world, and b in the other.
 fn twins_in_vote(party: Party, keeper: Seat) -> Twins {
-  var twins = Twins { one: party, other: party, keeper, reveal_mark: "-- The count --" }
+  var twins = Twins { one: party, other: party, keeper, telling: :count }
   twins.step_apart(:vote(keeper, :a), :vote(keeper, :b))
   twins
 }
@@ -165,10 +174,8 @@ test "until the bill or a bot's vote for them, nothing that others read depends 
   keeper = pick % players
   var twins = twins_in_taste(players, keeper)
   for step in steps {
-    is_telling = twins.one.has_bot_vote_for(keeper, step)
-    if is_telling { twins.reveal_mark = "-- The count --" }
+    if twins.one.has_bot_vote_for(keeper, step) { twins.telling = :count }
     twins.step(step)
-    if is_telling { return }
   }
 }
 
@@ -221,6 +228,16 @@ test "until the count, nothing that others are sent depends on a player's vote" 
 
   var twins = twins_in_vote(party, keeper % players)
   for step in later { twins.step(step) }
+}
+
+test "a vote is only secret until the count, even if nobody is connected to read that" {
+  var party = party_with(3)
+  _ = party.take_mail()
+  var twins = twins_in_vote(party, 0)
+  for seat in 0..3 { twins.step(:cut_off(seat)) }
+  expect not twins.is_out
+  for step in [Step.time_up, :rejoin(1)] { twins.step(step) }
+  expect twins.is_out
 }
 
 test "a vote stays secret on any day, while it's changed and the others vote and pry" {
