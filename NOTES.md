@@ -1,7 +1,7 @@
 # Notes
 
 ## Open questions
-None.
+- Should `votes` list a vote that's still open? Its ticket doesn't say to leave one out, but rule 7 keeps it secret. So today's line is only shown to the voter until the count, as `look` shows them their own vote.
 
 ## Rules that must always hold
 1. Each fork casts exactly one vote: that of most of its direct branches, or in a tie, that of the oldest.
@@ -20,6 +20,8 @@ None.
 14. No bot votes or moves for me unless I've left, and none changes a vote that I cast.
 15. Bots never keep a table open or play on alone, and nobody can take a bot's seat.
 16. Bots don't hold up the server. While 100 tables, each of one person and six bots, play a lunch a second each, another table's `look` is answered within a tenth of a second.
+17. A line of `votes` never gets a player's choice wrong, or gives them a vote that neither they nor a bot cast.
+18. Only I read the reply to my `votes`, and asking changes neither the game nor its clock.
 
 ## Other rules that players would notice
 - Names of players and tables are 1 to 16 ASCII letters or digits, and are put in lower case.
@@ -38,6 +40,7 @@ None.
 - Only `At the table:` marks a bot. A bot's vote is cast at the count, even one that the clock brings on, and isn't announced.
 - Of grafts that raise its power equally, a bot moves its oldest head, then prefers a fork to a head as the place, and then the lowest number.
 - `bot` and `dismiss` are refused first for how they're typed, then if I'm not seated, and then if a game is on. `dismiss` takes any one word as a name.
+- `votes NAME` is refused first if it hasn't exactly one word for a name, then if I'm not seated, then if no game is on, and then if that word names nobody at my table.
 - No `Waiting for` sentence names a bot or a player who has left, but one who's cut off is named. With nobody to name, it's left out.
 - When a game ends, the seats of those who are cut off are given up too, and nothing is announced.
 - The clock starts afresh for each day's vote and each loser's move, and for nothing else. It runs even with nobody connected. It and the wait for a cut-off player may each end up to a second late, and end in the order in which they ran out.
