@@ -15,15 +15,18 @@ const no_votes: Votes = [none; max_players]
 // `movers` are the losers who have yet to move, in order.
 pub type Phase = voting(votes: Votes) | moving(movers: List<Seat>) | over
 
+// `counted` has the votes that had been cast at each day's count.
 pub type Game {
   pub readonly players: PlayerCount,
   pub readonly tastes: List<Tastes>,
   pub readonly meals: List<Meal>,
   pub readonly served: List<Dish> = [],
+  pub readonly counted: List<Votes> = [],
   pub readonly hydra: Hydra,
   pub readonly phase: Phase = :voting(no_votes),
 }
   claim @tastes.size == @players
+  claim @counted.size == @served.size
   claim if @phase is :over { @served.size == @meals.size } else { @served.size < @meals.size }
   claim if @phase is :moving(movers) { movers.size > 0 }
 
@@ -92,6 +95,17 @@ pub fn Game.awaited(self) -> List<Seat> {
   }
 }
 
+// The voter's choice on each day so far, or none if their time ran out. A vote that's still open is
+// a secret, so it's only listed for the voter.
+pub fn Game.voting_record(self, viewer: Seat, voter: Seat) -> List<Side?> {
+  var record = @counted.map(votes => votes[voter])
+  if viewer == voter and @phase is :voting(votes) and votes[voter] is some(side) {
+    record.push(side)
+  }
+
+  record
+}
+
 // A player may change their vote until the count.
 pub fn Game.vote(edit self, seat: Seat, side: Side) {
   require seat < @players
@@ -115,7 +129,8 @@ pub fn Game.serve(edit self) -> Ballots {
   spec meal = (old @meals)[old @served.size]
   claim @served
     == old @served + [if rightful_vote(@hydra.neck, result) == :a { meal.a } else { meal.b }]
-  claim identical(self, Game { ..old self, served: @served, phase: @phase })
+  claim identical(self, Game { ..old self, served: @served, counted: @counted, phase: @phase })
+  claim if old @phase is :voting(votes) { @counted == old @counted + [votes] }
   claim if old @phase is :voting(votes) {
     every seat: Seat { choice(result, seat) == (votes[seat] else :a) }
   }
@@ -149,6 +164,7 @@ pub fn Game.serve(edit self) -> Ballots {
   winner = vote_of(@hydra.neck, ballots)
   movers = strongest_first(seats_for(winner.other(), ballots, @players), @hydra, @players)
   @served.push(@next_meal().dish(winner))
+  @counted.push(votes)
   @phase = if @served.size == @meals.size { :over } else { phase_for(movers) }
   ballots
 }

@@ -80,3 +80,23 @@ test "the last meal ends the game, and equal scores share the win" {
   expect game.score(0) == 10 and game.leaders() == [0, 1, 2]
   expect game.vote(0, :a) fails :not_voting
 }
+
+test "a voting record has each day's latest choice, and no vote that wasn't cast" {
+  var game = game_of(3)
+  expect game.voting_record(0, 2) == []
+  game.dine("aa-")
+  game.vote(2, :a)
+  game.dine("aab")
+  expect game.voting_record(each(0..3), 2) == [none, :b]
+  expect game.voting_record(2, 0) == [:a, :a]
+}
+
+test "until the count, a vote is only in the record that its voter sees" {
+  var game = game_of(3)
+  game.dine("aaa")
+  for side in Side.all {
+    game.vote(1, side)
+    expect game.voting_record(1, 1) == [:a, side]
+    expect game.voting_record(0, 1) == [:a] and game.voting_record(0, 0) == [:a]
+  }
+}
