@@ -19,6 +19,7 @@ pub type Command =
 // What a player can do once they're seated.
 pub type Action =
   | look
+  | show_votes(name: Text)
   | say(Text)
   | seat_bot(name: Text)
   | dismiss_bot(name: Text)
@@ -47,6 +48,8 @@ pub fn parse(line: [u8]) -> Command {
     ["leave"] => :leave
     ["quit"] => :quit
     ["look"] => :at_table(:look)
+    ["votes", name] => :at_table(:show_votes(name))
+    ["votes", ..] => fail Refusal.votes_usage
     ["say"] => fail Refusal.say_usage
     ["say", ..] => :at_table(:say(text["say".size..].trim()))
     ["bot", name] => :at_table(:seat_bot(parse_name(name)))

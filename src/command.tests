@@ -17,6 +17,8 @@ expect parse("Dismiss Rex") == :at_table(:dismiss_bot("rex"))
 expect parse(each("dismiss", "dismiss rex tib")) fails :dismiss_usage
 expect parse("Vote B") == :at_table(:vote(:b))
 expect parse(each("vote", "vote c", "vote a b")) fails :vote_usage
+expect parse("Votes BOB") == :at_table(:show_votes("bob"))
+expect parse(each("votes", "votes bob cy")) fails :votes_usage
 expect parse("sprout H12") == :at_table(:move(:sprout(12)))
 expect parse("graft h2 h5") == :at_table(:move(:graft(2, :head(5))))
 expect parse("graft h2 f5") == :at_table(:move(:graft(2, :fork(5))))

@@ -16,6 +16,7 @@ pub const commands = """
   pass                after losing: leave the hydra as it is
   try MOVE            see in private what a move would do to everyone's power
   look                see the hydra, everyone's power, and your tastes and score
+  votes NAME          see how a player has voted in this game
   say MESSAGE         talk to the table
   rules               learn the game
   leave               get up from the table

@@ -220,6 +220,10 @@ pub fn Party.act(edit self, client: ClientId, action: Action) {
   seat = @seat_of(client)
   match action {
     :look => @tell(seat, @overview(seat))
+    :show_votes(name) => {
+      @tell(seat, @voting_record(seat, name))
+      return  // Asking never ends a turn.
+    }
     :say(message) => @announce(@speech(seat, message))
     :seat_bot(name) => @seat_bot(name)
     :dismiss_bot(name) => @dismiss_bot(name)
@@ -430,6 +434,12 @@ fn Party.open_turn(edit self) {
 fn Party.overview(self, seat: Seat) -> Text {
   game = @game else return @roll_call()
   views.overview(game, @names(), @bot_seats(), seat)
+}
+
+fn Party.voting_record(self, viewer: Seat, name: Str) -> Text {
+  game = @game else fail Refusal.not_started
+  voter = @members.find_where(member => member.name == name) else fail Refusal.no_such_player
+  views.voting_record(game, @names(), viewer, voter)
 }
 
 fn Party.speech(self, seat: Seat, message: Str) -> Text { "<{@members[seat].name}> {message}" }

@@ -24,5 +24,7 @@ pub table Refusal | message: Str {
   bot_usage       | "Type bot NAME."
   dismiss_usage   | "Type dismiss NAME."
   no_such_bot     | "No bot at this table has that name."
+  votes_usage     | "Type votes NAME."
+  no_such_player  | "Nobody at this table has that name."
   bad_token       | "No seat at that table is kept for that token."
 }

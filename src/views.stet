@@ -4,7 +4,7 @@ import unicode
 import ./drawing
 import ./game { Game }
 import ./hydra { Hydra }
-import ./menu { days }
+import ./menu { Dish, Meal, days }
 import ./move { Move, after_move }
 import ./power { combination_count, power_of }
 import ./seats { Seat }
@@ -61,16 +61,13 @@ fn dishes(game: Game, viewer: Seat) -> Text {
   for side in Side.all {
     dish = game.next_meal().dish(side)
     points = game.tastes[viewer].points(dish)
-    rows.push([
-      "  {side.name}",
-      dish.title,
-      "{dish.first.name}, {dish.second.name}",
-      "worth {points} to you",
-    ])
+    rows.push(["  {side.name}", dish.title, flavors_of(dish), "worth {points} to you"])
   }
 
   unicode.format_table(rows, [])
 }
+
+fn flavors_of(dish: Dish) -> Text { "{dish.first.name}, {dish.second.name}" }
 
 // Returns none if there's nobody to name.
 pub fn waiting_for(game: Game, names: [Text], bot_seats: [Seat]) -> Text? {
@@ -92,6 +89,20 @@ pub fn vote_cast(game: Game, names: [Text], bot_seats: [Seat], voter: Seat) -> T
 // Names the day, since a vote that's sent just too late for one count goes to the next.
 pub fn vote_taken(game: Game, side: Side) -> Text {
   "Your vote is {side.name}: {game.next_meal().dish(side).title}, on {days[game.served.size]}."
+}
+
+pub fn voting_record(game: Game, names: [Text], viewer: Seat, voter: Seat) -> Text {
+  record = game.voting_record(viewer, voter)
+  if record.is_empty() { return "No votes to show for {names[voter]}." }
+  lines =
+    List.filled_by(record.size, day => "{days[day]}: {preference(game.meals[day], record[day])}.")
+  "{names[voter]}'s votes:\n{lines.join("\n")}"
+}
+
+fn preference(meal: Meal, vote: Side?) -> Text {
+  side = vote else return "no vote"
+  (chosen, other) = (meal.dish(side), meal.dish(side.other()))
+  "{chosen.title} ({flavors_of(chosen)}) over {other.title} ({flavors_of(other)})"
 }
 
 // The count for the meal that has just been served.
