@@ -1,5 +1,6 @@
 // Has players come and go during a game, and predicts the news from a plain model of who's waited
 // for, and how long, and of what a bot does for those who aren't. People's moves are all passes.
+// The model also predicts what `votes` lists for each of them.
 import shared_state
 import tasks
 import ./command { parse }
@@ -39,12 +40,14 @@ fn is_news(line: Str) -> Bool {
 // The model's times are in seconds from the start of the game.
 type Standing = here | cut_off(at: Int) | left | bot
 
+// `record` has a line on the guest's vote at each count.
 type Guest {
   name: Text,
   client: ClientId,
   rejoin: Text,
   standing: Standing = :here,
   is_for_b: Bool? = none,
+  record: List<Text> = [],
 }
 
 fn Guest.has_bot(self) -> Bool { @standing is :left | :bot }
@@ -70,6 +73,10 @@ fn favors_b(seat: Int, day: Int) -> Bool {
   })
 
   points[1] > points[0]
+}
+
+fn vote_line(day: Int, is_for_b: Bool?) -> Text {
+  referee.vote_line(day, [rigged.meals[day].a, rigged.meals[day].b], is_for_b)
 }
 
 // The last `bots` of the guests are bots, whose clients never sit down.
@@ -124,7 +131,9 @@ fn Sitting.move_as_bot(edit self, seat: Int) -> Text {
 fn Sitting.count_votes(edit self) {
   var votes = List<Bool>()
   for seat, edit guest in @guests {
-    votes.push(guest.is_for_b.take() else (guest.has_bot() and favors_b(seat, @day)))
+    if guest.is_for_b is none and guest.has_bot() { guest.is_for_b = favors_b(seat, @day) }
+    guest.record.push(vote_line(@day, guest.is_for_b))
+    votes.push(guest.is_for_b.take() else false)
   }
 
   has_b_won = @hydra.votes_for_b(@hydra.lowest_fork(), votes)
@@ -223,6 +232,25 @@ fn Sitting.expect_news(edit self) {
   @news.clear()
 }
 
+// Has one guest ask for everyone's votes. Nobody else reads anything.
+fn Sitting.expect_records(self, seat: Int) {
+  asker = @guests[seat]
+  if @is_over() or asker.standing != :here { return }
+  for voter in @guests {
+    var lines = copy voter.record
+    if voter.name == asker.name and voter.is_for_b is not none {
+      lines.push(vote_line(@day, voter.is_for_b))
+    }
+
+    send(asker.client, "votes {voter.name}")
+    expect receive(asker.client) == referee.voting_record(voter.name, lines)
+  }
+
+  for guest in @guests {
+    if guest.standing == :here { expect receive(guest.client) == [] }
+  }
+}
+
 // Once the game has ended, seats are only kept for those who are here.
 fn Sitting.expect_seats(self) {
   for guest in @guests {
@@ -249,6 +277,7 @@ fn play_sitting(count: Size, events: [Event], bots: Size = 0) {
     for (seat, deed) in deeds {
       sitting.wait(1)
       sitting.expect_news()
+      sitting.expect_records(sitting.now % count)
       sitting.act(seat, deed)
     }
 
@@ -258,6 +287,7 @@ fn play_sitting(count: Size, events: [Event], bots: Size = 0) {
   while not sitting.is_over() {
     sitting.wait(3)
     sitting.expect_news()
+    sitting.expect_records(sitting.day % count)
   }
 
   sitting.expect_seats()

@@ -90,6 +90,7 @@ fn Party.pry(edit self, seat: Seat) {
     :move(:sprout(other)),
   ]
   for action in actions { @attempt(seat, action) }
+  for name in @names() + ["zed"] { @attempt(seat, :show_votes(name)) }
 }
 
 fn Party.step(edit self, step: Step) {

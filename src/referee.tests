@@ -1,5 +1,6 @@
-// Says what players should read about a hydra, going by the model alone. Each line has single
-// spaces between its words, since drawing.tests and views.tests cover the layout.
+// Says what players should read about a hydra or a vote, going by the model alone. Each line has
+// single spaces between its words, since drawing.tests and views.tests cover the layout.
+import ./menu { Dish, days }
 import ./model { Model }
 
 pub fn lines_of(text: Str) -> List<Text> {
@@ -23,6 +24,20 @@ pub fn board(model: Model, names: [Text]) -> List<Text> {
 // `votes` has true for each player whose heads go for dish b.
 pub fn count(model: Model, names: [Text], votes: [Bool]) -> List<Text> {
   lines_of("-- The count --\n{draw(model, names, votes, model.lowest_fork(), "", "")}")
+}
+
+// A day's line in the reply to `votes`. `dishes` are a and then b.
+pub fn vote_line(day: Int, dishes: [Dish], is_for_b: Bool?) -> Text {
+  offers = dishes.map(dish => "{dish.title} ({dish.first.name}, {dish.second.name})")
+  match is_for_b {
+    some(false) => "{days[day]}: {offers[0]} over {offers[1]}."
+    some(true) => "{days[day]}: {offers[1]} over {offers[0]}."
+    none => "{days[day]}: no vote."
+  }
+}
+
+pub fn voting_record(name: Str, lines: [Text]) -> List<Text> {
+  if lines.is_empty() { ["No votes to show for {name}."] } else { ["{name}'s votes:"] + lines }
 }
 
 fn draw(model: Model, names: [Text], votes: [Bool], part: Int, joint: Str, indent: Str) -> Text {

@@ -10,13 +10,15 @@ const turn_time = 30s
 
 with SharedHall = hall.new(turn_time)
 
-// `points` has what each dish that was served was worth to the player.
+// `points` has what each dish that was served was worth to the player, and `record` has a line on
+// their vote at each count.
 type Player {
   name: Text,
   client: ClientId,
   unread: List<Text> = [],
   tastes: Map<Text, Int> = Map(),
   points: List<Int> = [],
+  record: List<Text> = [],
 }
 
 fn visitor(name: Str) -> Player {
@@ -143,6 +145,10 @@ fn Week.eat(edit self, votes: [Bool?]) -> List<Int> {
   cast = votes.map(vote => vote else false)
   is_b = @model.votes_for_b(@model.lowest_fork(), cast)
   dish = @meals[@served.size][Int(is_b)]
+  for seat, vote in votes {
+    @players[seat].record.push(referee.vote_line(@served.size, @meals[@served.size], vote))
+  }
+
   @served.push(dish)
   @all_hear(referee.count(@model, @names(), cast))
   for edit player in @players {
@@ -218,6 +224,13 @@ fn Week.look(edit self, seat: Int) {
   @shows_menu(seat, "Type vote a or vote b.")
 }
 
+fn Week.look_up_votes(edit self, seat: Int) {
+  for voter in copy @players {
+    @players[seat].send("votes {voter.name}")
+    @players[seat].hears(referee.voting_record(voter.name, voter.record))
+  }
+}
+
 fn Week.pay(edit self) {
   @all_hear(["== The bill ==", @names().join(" ")])
   for day, dish in copy @served {
@@ -237,6 +250,7 @@ fn play_week(count: PlayerCount, plans: [[Plan; max_players]; 7]) {
   for day, today in plans {
     week.open_day()
     week.look(day % count)
+    week.look_up_votes(day % count)
     movers = week.eat(week.vote(today[..count]))
     for at, mover in movers {
       has_changed = week.move(mover, today[mover].turn)
