@@ -98,6 +98,14 @@ pub fn Game.awaited(self) -> List<Seat> {
 // The voter's choice on each day so far, or none if their time ran out. A vote that's still open is
 // a secret, so it's only listed for the voter.
 pub fn Game.voting_record(self, viewer: Seat, voter: Seat) -> List<Side?> {
+  claim result.size >= @counted.size
+    and every day, votes in @counted { result[day] == votes[voter] }
+  claim if viewer == voter and @phase is :voting(votes) and votes[voter] is not none {
+    result.size == @served.size + 1 and result[@served.size] == votes[voter]
+  } else {
+    result.size == @served.size
+  }
+
   var record = @counted.map(votes => votes[voter])
   if viewer == voter and @phase is :voting(votes) and votes[voter] is some(side) {
     record.push(side)

@@ -217,6 +217,23 @@ pub fn Party.act(edit self, client: ClientId, action: Action) {
     action == :move(move) and (old @members).get(mover)?.client() == client
   }
 
+  // Asking for votes changes nothing, except that the client who asked gets one letter.
+  claim if action is :show_votes(_) {
+    identical(self, Party { ..old self, mail: @mail })
+      and if succeeds {
+        @mail.last() is some(reply) and reply.to == client and @mail == old @mail + [reply]
+      } else {
+        @mail == old @mail
+      }
+  }
+
+  // It's shown the votes of the player that it named, as its own seat may see them.
+  claim before Game.voting_record(_, viewer, voter) {
+    (old @members).get(viewer)?.client() == client
+      and action is :show_votes(name)
+      and (old @members).get(voter)?.name == name
+  }
+
   seat = @seat_of(client)
   match action {
     :look => @tell(seat, @overview(seat))

@@ -9,11 +9,11 @@ import ./views
 import ./voting { Ballots, Side }
 
 // The two games may differ in the other players' tastes, and in which dish each of them has voted
-// for so far, but in nothing else.
+// for in a vote that's still open, but in nothing else.
 pub spec fn look_alike(one: Game, other: Game, viewer: Seat) -> Bool {
   viewer < one.players
     and (one.players, one.meals, one.served) == (other.players, other.meals, other.served)
-    and one.hydra == other.hydra
+    and (one.hydra, one.counted) == (other.hydra, other.counted)
     and one.tastes[viewer] == other.tastes[viewer]
     and if one.phase is :voting(votes) and other.phase is :voting(other_votes) {
       votes[viewer] == other_votes[viewer]
@@ -34,6 +34,7 @@ pub type View =
   | waiting_for
   | vote_cast(voter: Seat)
   | vote_taken(Side)
+  | voting_record(voter: Seat)
   | lunch(Ballots)
 
 type Outcome = shown(Text) | refused(Refusal)
@@ -51,6 +52,7 @@ fn outcome_of(view: View, game: Game, names: [Text], bot_seats: [Seat], viewer: 
     :waiting_for => views.waiting_for(game, names, bot_seats) else ""
     :vote_cast(voter) => views.vote_cast(game, names, bot_seats, voter)
     :vote_taken(side) => views.vote_taken(game, side)
+    :voting_record(voter) => views.voting_record(game, names, viewer, voter)
     :lunch(ballots) => views.lunch(game, names, viewer, ballots)
   })
 }
