@@ -8,7 +8,13 @@ import unix
 
 const table_count = 20
 
-type Player { socket: net.Conn, head: Int = 0, rejoin: Text = "", unread: Text = "" }
+type Player {
+  socket: net.Conn,
+  name: Text = "",
+  head: Int = 0,
+  rejoin: Text = "",
+  unread: Text = "",
+}
 
 fn Player.send(self, line: Str) { @socket.add("{line}\n".bytes) }
 
@@ -30,8 +36,8 @@ fn Player.read_past(edit self, marker: Str) -> Text {
 fn start_game(port: net.Port, table_name: Str) -> List<Player> {
   var players = List<Player>()
   for number in 0..7 {
-    var player = Player { socket: net.connect("127.0.0.1", port) }
-    player.send("join p{number} {table_name}")
+    var player = Player { socket: net.connect("127.0.0.1", port), name: "p{number}" }
+    player.send("join {player.name} {table_name}")
     _ = player.read_past("type: ")
     player.rejoin = player.read_past("\n")
     _ = player.read_past("sits down.")
@@ -50,6 +56,13 @@ fn start_game(port: net.Port, table_name: Str) -> List<Player> {
   players
 }
 
+// The longest reply to `votes` is a player's own, once they've voted on Sunday.
+fn Player.look_up_own_week(edit self) {
+  @send("votes {@name}")
+  _ = @read_past("{@name}'s votes:\n")
+  if @read_past("Sunday: ").count(") over ") != 6 { panic("a day's vote wasn't listed") }
+}
+
 // The owner of h1 gets all the power by Wednesday. After that, the other six lose and sprout daily.
 fn play_week(port: net.Port, table_name: Str) {
   var players = start_game(port, table_name)
@@ -57,6 +70,7 @@ fn play_week(port: net.Port, table_name: Str) {
     for edit player in players {
       _ = player.read_past("Type vote a or vote b.")
       player.send(if player.head <= winners { "vote a" } else { "vote b" })
+      if day == 6 and player.head == 1 { player.look_up_own_week() }
     }
 
     if day == 6 { break }
