@@ -19,3 +19,32 @@ README.md said more than its claims in three places:
 - The claims on votes and moves are about the game, and none says that the table passes a command on to it. In a scratch copy, I had the table ignore changed votes and refuse every typed graft, and all 143 claims were still proved. That job is only tested.
 - It said that `votes` and the news of a lunch read the same whatever the others' tastes are. That's only proved for the same votes at the count, and a bot's vote follows its seat's tastes (gap 3).
 - It said that a cut doesn't change the game. That claim leaves out the closing of the table (gap 1).
+
+## 2027-01-08, at 68da9ed
+**Two small bugs found,** on the built server over real sockets, with `--turn-time 10s` unless it says otherwise.
+
+### 1. A vote and a `quit` that wait behind slowed lines are lost when the client closes
+- **Input:** On Monday, ann sends six lines of `say` with 1,000 letters each, then `vote b` and `quit`, all at once, and closes her socket. bob votes b, and cy votes a.
+- **Right answer:** The table reads six messages, `ann has voted.` and `ann leaves.`, and b wins by 2 to 1. NOTES.md says of slowed talk that "Nothing is lost, and a vote or a move only waits for its connection's earlier lines." It only has a rejoin drop the lines that are waiting.
+- **What it did:** The table read five messages and `ann is cut off.`, and waited out the clock. Then **a won by 2 to 1**, and `votes ann` gave `Monday: no vote.`
+
+With five messages, the vote counts. It also counts after eight, if she stays connected or only closes her sending side. Short lines show the bug too: she sent 60, then the vote and `quit`, and closed a second later. 42 arrived, and the vote didn't.
+
+### 2. Alone with bots, a late vote decides the next lunch and can't be changed
+- **Input:** With `--turn-time 2s`, ann plays with the bots rex and tib. Her time runs out on Monday, and a wins. She sends `vote b` just after the count, reads that it's for Tuesday, and sends `vote a` to change it.
+- **Right answer:** Her vote for Tuesday becomes a. README.md says of a vote that just misses a count that "The reply tells you, and you can still change it".
+- **What it did:** `Your vote is b: gingerbread hero, on Tuesday.` came together with Tuesday's count. Her correction got `Your vote is a: swamp soup, on Wednesday.`, and was counted at once too, though that dish was worth 4 to her and the other 9.
+
+It's the same when her two friends have left, including when a stand-in had a move between the days. The tickets ask for no pause between days, and for a count as soon as the last person votes. So the owner may prefer to withdraw README.md's promise.
+
+### More gaps that could hurt a player, for the owner to decide
+1. **A full server keeps no room for a player who's cut off.** One address took all but three of the 14,936 connections, and sat each at a table, where silence has no limit. cy dropped, that address took the place, and cy's `rejoin` from another address got `! The server is full.` The listener's manual allows this from a private network, and holds an Internet address to half. Rule 10 in NOTES.md doesn't mention it.
+2. **A player who's cut off during a count isn't told what was eaten.** cy voted and dropped, and the others voted. On rejoining, cy read a new score and Tuesday's menu, but neither Monday's count nor its dish. No command shows that count, and the dish only comes with the bill.
+
+### What else I tried, and found right
+- Long sessions: 4,030 messages of 1 KB all reached seven players, and one connection played 144 weeks with six bots. Memory stayed at 3.3 MB for those 400 seconds.
+- The largest sizes: 14,933 games at once (221 MB), after which just 1,000 of the first 3,000 to drop were kept; a hydra of 34 heads, and one 18 forks deep, with 16-letter names.
+- 5,000 tables of six bots and a silent person all reached the bill by the clock. No turn of 5 seconds took under 5.0 or over 5.8.
+- 6,000 deals had all 720 rankings, and about even shares of seats, favorite flavors and first dishes.
+- Odd clients: one that closes its sending side after a whole week of commands, a byte at a time among others' talk, half a line for five minutes among talk, a split line after five minutes' silence, telnet's greeting, a byte-order mark, right-to-left text, and first lines that look like HTTP.
+- An old token after a newcomer took the name, odd values of `--turn-time`, votes sent while the server was paused for three turn times, and a shutdown with lines waiting.
