@@ -1001,3 +1001,45 @@ test "a player who asks as the last votes arrive only reads one after the count"
       != later.contains("bob's votes:\n{for_hero}")
   })
 }
+
+// Sends the lines all at once, and closes the connection after `delay` without reading.
+fn send_and_close(connection: Str, lines: Str, delay: Duration = 0s) {
+  _ = send_and_listen(connection, lines, 0s)
+  wait(delay)
+  close(connection)
+}
+
+test "a vote and a quit that wait behind slowed talk outlast a close" with scenarios {
+  (count, size, delay) = each((6, 1000, 0s), (60, 2, 1s))
+  with_ten_second_turns(() => {
+    _ = start_game_against_bob()
+    _ = send("bob", "vote b")
+    _ = send("cy", "vote a")
+    _ = receive("bob")
+    send_and_close("ann", "{speeches(count, size)}vote b\nquit\n", delay)
+    wait(4s)
+    for name in ["bob", "cy"] {
+      news = receive(name)
+      expect news.starts_with("{"<ann> {"x".repeat(size)}\n".repeat(count)}ann has voted.\n")
+      expect news.cut_text("(1 for a, 2 for b)").1?.contains("\nann leaves.\n") == true
+      expect not news.contains("cut off")
+    }
+
+    expect send("bob", "votes ann") == "ann's votes:\n{for_hero}"
+  })
+}
+
+test "a player is only cut off after their last whole line" with scenarios {
+  with_ten_second_turns(() => {
+    rigged.deal([likes_a, likes_a, likes_a])
+    rejoin = start_game_with_tokens()[0]
+    send_and_close("ann", "{speeches(6)}vote b\nvote a")
+    wait(2s)
+    talk = "<ann> {"x".repeat(1000)}\n".repeat(6)
+    for name in ["bob", "cy"] {
+      expect receive(name) == "{talk}ann has voted. Waiting for bob, cy to vote.\nann is cut off.\n"
+    }
+
+    expect send("ann", rejoin).contains("You've voted b.")
+  })
+}
