@@ -1043,3 +1043,77 @@ test "a player is only cut off after their last whole line" with scenarios {
     expect send("ann", rejoin).contains("You've voted b.")
   })
 }
+
+// Some lines to send. Long talk runs out of airtime, and many short lines outrun the pace.
+type Burst = rant(u8) | chatter(u8) | blanks(u8) | vote_a | vote_b | pass | rules | leave | quit
+type Backlog = List<Burst> where it.size <= 6
+
+fn Burst.lines(self) -> Text {
+  match self {
+    :rant(count) => speeches(count % 9)
+    :chatter(count) => speeches(count % 40, 2)
+    :blanks(count) => "\n".repeat(count % 40)
+    :vote_a => "vote a\n"
+    :vote_b => "vote b\n"
+    :pass => "pass\n"
+    :rules => "rules\n"
+    :leave => "leave\n"
+    :quit => "quit\n"
+  }
+}
+
+// Starts a game in which bob and cy have voted b, and returns the command that takes ann's seat.
+// Each connection is named after the table and the player.
+fn start_game_awaiting_ann(table_name: Str) -> Text {
+  offers = trio.map(name => send("{table_name} {name}", "join {name} {table_name}"))
+  rigged.deal([likes_a, likes_b, likes_b])
+  for (name, line) in [("ann", "start"), ("bob", "vote b"), ("cy", "vote b")] {
+    _ = send("{table_name} {name}", line)
+  }
+
+  (offers[0].cut_text("type: ").1 else panic("no token was given")).lines()[0]
+}
+
+test "whenever a player closes, the table reads what it would have if they'd waited for the replies" (
+  backlog: Backlog,
+  delay: u8,
+  is_rejoining: Bool,
+  has_half_line: Bool,
+) with scenarios {
+  lines = backlog.map(burst => burst.lines()).join("")
+  with_server(() => {
+    news = ["patient", "hasty"].map(table_name => {
+      rejoin = start_game_awaiting_ann(table_name)
+      (connection, opening) = if is_rejoining {
+        ("{table_name} phone", "{rejoin}\n")
+      } else {
+        ("{table_name} ann", "")
+      }
+
+      if table_name == "patient" {
+        _ = send_and_listen(connection, opening + lines, 30s)
+        close(connection)
+      } else {
+        ending = if has_half_line { "vote a" } else { "" }
+        send_and_close(connection, opening + lines + ending, 10ms * delay)
+        wait(30s)
+      }
+
+      send_and_listen("{table_name} bob", "", 1s)
+    })
+
+    expect news[1] == news[0]
+  })
+}
+
+test "a closed connection's lines keep the usual pace, until a rejoin drops them" with scenarios {
+  with_server(() => {
+    rejoin = start_game_with_token()
+    send_and_close("ann", "{speeches(80, 2)}vote b\n")
+    expect 49 <= send_and_listen("bob", "", 2s).count("<ann> xx\n") <= 50
+    _ = send("phone", rejoin)
+    wait(5s)
+    expect receive("bob").ends_with("ann is back.\n")
+    expect send("phone", "look").ends_with("Type vote a or vote b.\n")
+  })
+}

@@ -141,6 +141,18 @@ fn look_among_bots(port: net.Port) {
   }
 }
 
+// Sends over 16 KB of talk and then a vote, and closes the connection with its replies unread.
+fn talk_vote_and_close(take player: Player) {
+  player.send("{"say {"x".repeat(1020)}\n".repeat(20)}vote b")
+}
+
+fn close_with_lines_waiting(port: net.Port) {
+  var players = start_game(port, "hasty")
+  talk_vote_and_close(players.remove(6))
+  news = players[0].read_past(" is cut off.")
+  if news.count("x\n") != 20 or not news.contains(" has voted.") { panic("a close lost a line") }
+}
+
 fn main() {
   program = Env.get("PROGRAM") else panic("PROGRAM isn't set")
   port = settings.port("PORT") else panic("PORT isn't set")
@@ -150,6 +162,7 @@ fn main() {
   if Exec.stream(server, :output)?.next() is none { panic("the server didn't start") }
 
   _ = tasks.map_index(table_count, number => play_week(port, "table{number}"))
+  close_with_lines_waiting(port)
   look_among_bots(port)
   abandon_tables(port)
 
