@@ -22,6 +22,7 @@
 16. Bots don't hold up the server. While 100 tables, each of one person and six bots, play a lunch a second each, another table's `look` is answered within a tenth of a second.
 17. A line of `votes` never gets a player's choice wrong, or gives them a vote that neither they nor a bot cast.
 18. Only I read the reply to my `votes`, and asking changes neither the game nor its clock.
+19. Closing my connection never loses a vote or a move that had reached the server, within the limits that README.md gives.
 
 ## Other rules that players would notice
 - Names of players and tables are 1 to 16 ASCII letters or digits, and are put in lower case.
@@ -45,6 +46,6 @@
 - When a game ends, the seats of those who are cut off are given up too, and nothing is announced.
 - The clock starts afresh for each day's vote and each loser's move, and for nothing else. It runs even with nobody connected. It and the wait for a cut-off player may each end up to a second late, and end in the order in which they ran out.
 - Rejoining closes any other connection that has the seat, and drops its waiting lines. That isn't a cut. A wrong token ends the connection.
-- Any other refused command gets a line that begins with `!`, and the connection stays open. A line of over 1,024 bytes ends it, and so do 64 KB of unsent output, and five minutes' silence when unseated or in the middle of a line.
+- Any other refused command gets a line that begins with `!`, and the connection stays open. A line of over 1,024 bytes ends it, and so do 64 KB of unsent output, a minute in which the client takes none of its output, and five minutes' silence when unseated or in the middle of a line.
 - After a burst of 30 lines, a connection is slowed to ten a second.
 - After a burst of 4 KB, a seat's talk is slowed to 10 KB a second, whichever connection it comes from. Joining, rejoining, and seating or dismissing a bot each count as 256 bytes of it. Nothing is lost, and a vote or a move only waits for its connection's earlier lines.

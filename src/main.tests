@@ -1109,11 +1109,59 @@ test "whenever a player closes, the table reads what it would have if they'd wai
 test "a closed connection's lines keep the usual pace, until a rejoin drops them" with scenarios {
   with_server(() => {
     rejoin = start_game_with_token()
+    since = checkpoint()
     send_and_close("ann", "{speeches(80, 2)}vote b\n")
-    expect 49 <= send_and_listen("bob", "", 2s).count("<ann> xx\n") <= 50
+    heard = send_and_listen("bob", "", 2s).count("<ann> xx\n")
+    due = 30 + (checkpoint().at - since.at) / 100
+    expect due - 1 <= heard <= due
     _ = send("phone", rejoin)
     wait(5s)
     expect receive("bob").ends_with("ann is back.\n")
     expect send("phone", "look").ends_with("Type vote a or vote b.\n")
+  })
+}
+
+test "64 KB of lines outlast a close, even if they arrive while an earlier line is being slowed"
+    with scenarios {
+  with_server(() => {
+    start_game()
+    _ = send_and_listen("ann", speeches(8), 0s)
+    send_and_close("ann", "{speeches(56)}vote b\n")
+    news = send_and_listen("bob", "", 10s)
+    expect news.count("x\n") == 64 and news.contains("ann has voted.")
+  })
+}
+
+test "a web page's request isn't carried out, even if it closes at once" with scenarios {
+  with_server(() => {
+    seat(["bob"])
+    _ = write_bytes("page", "POST / HTTP/1.1\r\nHost: x\r\n\r\njoin page\n", 0s)
+    close("page")
+    expect receive("bob") == ""
+  })
+}
+
+test "a player who takes no output for a minute is hung up on" with scenarios {
+  with_server(() => {
+    seat(["ann", "bob"])
+    _ = send_and_listen("ann", "rules\n".repeat(100), 0s)  // The replies fill the socket in 4s.
+    wait(60s)
+    expect receive("bob") == ""
+    wait(10s)
+    expect receive("bob") == "ann leaves.\n"
+  })
+}
+
+test "the others' talk buys a player no more time to finish a line" with scenarios {
+  with_server(() => {
+    seat(["ann", "bob"])
+    _ = write_bytes("ann", "say I was about to", 200ms)
+    for _ in 0..4 {
+      wait(1m)
+      expect send("bob", "say Yes?") == "<bob> Yes?\n"
+    }
+
+    wait(1m)
+    expect receive("bob") == "ann leaves.\n"
   })
 }

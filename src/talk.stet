@@ -19,6 +19,8 @@ const pace = rate_limit.BucketLimit { n: 10, per: 1s, burst: 30 }
 // How long a line waits before it asks for airtime again.
 const retry_delay = 100ms
 
+const no_signal = tasks.Notify.new()
+
 pub const options: listener.Options = listener.Options {
   idle_timeout: patience,
   read_timeout: patience,
@@ -40,13 +42,31 @@ pub fn handle_connection(edit connection: listener.Connection) {
   var allowance = rate_limit.Bucket.full(pace, Clock.monotonic())
   loop {
     outbox = shared_state.change(SharedHall, (hall, _) => hall.take_outbox(visit.client))
-    connection.send(outbox.text)
+    deliver(edit connection, outbox.text)
     if outbox.is_last { return }
 
     line = next_line(edit connection, visit.client) else continue
     keep_pace(edit connection, edit allowance)
     while not try_line(visit.client, line) { pause(edit connection, retry_delay) }
   }
+}
+
+// A client that has closed may still have lines waiting. So its text is dropped, and its connection
+// only ends once a read finds no more. After a failed `Connection.send`, no read would work.
+fn deliver(edit connection: listener.Connection, text: Str) {
+  if text.is_empty() { return }
+  read_ahead(edit connection, 0s)
+  match tasks.idle_write_timeout(options.write_timeout, () => Net.write(connection.socket, text)) {
+    :sent | :closed => {}
+    :canceled => fail listener.EndReason.draining
+    :timed_out | :malformed => fail listener.EndReason.aborted
+  }
+}
+
+// Takes in up to 64 KB of lines, until `time` is up or the client closes. Closing, or a write after
+// that, may reset the connection, and some systems then discard whatever hasn't been read.
+fn read_ahead(edit connection: listener.Connection, time: Duration) {
+  _ = connection.wait_for(no_signal, time, () => false) catch :aborted {}
 }
 
 fn keep_pace(edit connection: listener.Connection, edit allowance: rate_limit.Bucket) {
@@ -56,8 +76,11 @@ fn keep_pace(edit connection: listener.Connection, edit allowance: rate_limit.Bu
 }
 
 fn pause(edit connection: listener.Connection, delay: Duration) {
-  connection.flush()
-  if listener.is_draining() or tasks.sleep(delay) is not :woke { fail listener.EndReason.draining }
+  end = Clock.monotonic() + delay
+  read_ahead(edit connection, delay)
+  if listener.is_draining() or tasks.sleep(end - Clock.monotonic()) is not :woke {
+    fail listener.EndReason.draining
+  }
 }
 
 // Returns none if there's output to send before a line has arrived.

@@ -162,9 +162,9 @@ fn main() {
   if Exec.stream(server, :output)?.next() is none { panic("the server didn't start") }
 
   _ = tasks.map_index(table_count, number => play_week(port, "table{number}"))
-  close_with_lines_waiting(port)
   look_among_bots(port)
   abandon_tables(port)
+  close_with_lines_waiting(port)  // This abandons a table too, so it comes after they're counted.
 
   // On Windows, :term is a kill.
   stopped = exec.stop(server, :term, 10s)
