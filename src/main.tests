@@ -1165,3 +1165,51 @@ test "the others' talk buys a player no more time to finish a line" with scenari
     expect receive("bob") == "ann leaves.\n"
   })
 }
+
+const too_late = "! Too late for Monday's lunch. Vote again for Tuesday's.\n"
+
+// Reads until just after the clock has ended a turn.
+fn await_time_up(connection: Str) -> Text {
+  reply = write_bytes_until(connection, "", 12s, reply => reply.bytes().contains("Time's up.\n"))
+  reply.bytes().utf8_lossy()
+}
+
+test "a vote that just misses a count doesn't decide the next lunch" with scenarios {
+  is_late = each(true, false)
+  with_ten_second_turns(() => {
+    seat(["ann"])
+    seat_bots(["rex", "tib"])
+    rigged.deal([likes_a, likes_a, likes_a])
+    _ = send("ann", "start")
+    count = await_time_up("ann")
+    expect count.contains("(3 for a, 0 for b)") and count.contains("== Tuesday")
+
+    if is_late { expect send("ann", "vote b") == too_late } else { wait(4s) }
+    side = if is_late { "a" } else { "b" }
+    reply = send("ann", "vote {side}")
+    expect reply.starts_with("ann has voted.\nYour vote is {side}: ")
+    expect reply.contains(", on Tuesday.\n-- The count --")
+  })
+}
+
+test "only the player whose time ran out is too late, and nobody else hears of it" with scenarios {
+  with_ten_second_turns(() => {
+    _ = start_game_against_bob()
+    for name in ["ann", "bob"] { _ = send(name, "vote a") }
+    _ = await_time_up("cy")
+    replies = simulate(only: [], () => tasks.map(["ann", "cy"], name => send(name, "vote b")))
+    expect replies[0].ends_with(", on Tuesday.\n") and replies[1].contains(too_late)
+    expect receive("bob").ends_with("vote b.\nann has voted. Waiting for bob, cy to vote.\n")
+  })
+}
+
+test "a player who has moved since their time ran out isn't too late" with scenarios {
+  with_ten_second_turns(() => {
+    start_game()
+    for name in ["ann", "bob"] { _ = send(name, "vote b") }
+    _ = await_time_up("cy")
+    expect send("cy", "vote a") == "! There's no vote just now.\n"
+    _ = send("cy", "pass")
+    expect send("cy", "vote a").ends_with(", on Tuesday.\n")
+  })
+}
