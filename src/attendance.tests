@@ -1,6 +1,6 @@
 // Has players come and go during a game, and predicts the news from a plain model of who's waited
 // for, and how long, and of what a bot does for those who aren't. People's moves are all passes.
-// The model also predicts what `votes` lists for each of them.
+// The model also predicts what `votes` lists for each of them, and which votes come too late.
 import shared_state
 import tasks
 import ./command { parse }
@@ -40,7 +40,8 @@ fn is_news(line: Str) -> Bool {
 // The model's times are in seconds from the start of the game.
 type Standing = here | cut_off(at: Int) | left | bot
 
-// `record` has a line on the guest's vote at each count.
+// `record` has a line on the guest's vote at each count. `missed` is the day and the second of a
+// count for which their time ran out, if they haven't tried to vote or made a move since.
 type Guest {
   name: Text,
   client: ClientId,
@@ -48,6 +49,7 @@ type Guest {
   standing: Standing = :here,
   is_for_b: Bool? = none,
   record: List<Text> = [],
+  missed: (Int, Int)? = none,
 }
 
 fn Guest.has_bot(self) -> Bool { @standing is :left | :bot }
@@ -132,6 +134,7 @@ fn Sitting.count_votes(edit self) {
   var votes = List<Bool>()
   for seat, edit guest in @guests {
     if guest.is_for_b is none and guest.has_bot() { guest.is_for_b = favors_b(seat, @day) }
+    if guest.is_for_b is none { guest.missed = (@day, @now) }
     guest.record.push(vote_line(@day, guest.is_for_b))
     votes.push(guest.is_for_b.take() else false)
   }
@@ -198,11 +201,22 @@ fn Sitting.act(edit self, seat: Int, deed: Deed) {
   match deed {
     :vote_a | :vote_b => if @movers.is_empty() {
       send(client, "vote {letter(deed == :vote_b)}")
+      if @guests[seat].missed.take() is some((day, at)) and @now < at + 3 {
+        expect receive(client)
+          == ["! Too late for {days[day]}'s lunch. Vote again for {days[@day]}'s."]
+        for guest in @guests {
+          if guest.standing == :here { expect receive(guest.client) == [] }
+        }
+
+        return
+      }
+
       @guests[seat].is_for_b = deed == :vote_b
       @move_on()
     }
     :pass => if @movers.first() == seat {
       send(client, "pass")
+      @guests[seat].missed = none
       @end_turn()
       @move_on()
     }
@@ -320,4 +334,13 @@ test "so it does when everyone's cut off, and the timekeeper is late" {
   (day, delay) = (each(0, 6), each(1..=12))
   cuts: List<Event> = [:one(0, :vote_b), :all(:drop), :pause(delay), :one(3, :rejoin)]
   play_sitting(5, List.filled(day, Event.all(:vote_a)) + cuts)
+}
+
+test "a vote is too late just when the rules say, whatever its player does after missing a count" {
+  (day, bots) = each((0, 0), (5, 0), (0, 1), (0, 2))
+  others = Event.one(1, each(Deed.vote_a, :vote_b))
+  deeds = [each(Deed.all), each(Deed.vote_b, :pass, :rejoin), :vote_b, :vote_a]
+  missing: List<Event> = [others, :one(2, :vote_b), :pause(8)]
+  earlier = List.filled(day, Event.all(:vote_a))
+  play_sitting(3, earlier + missing + deeds.map(deed => Event.one(0, deed)), bots)
 }

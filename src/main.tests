@@ -1213,3 +1213,45 @@ test "a player who has moved since their time ran out isn't too late" with scena
     expect send("cy", "vote a").ends_with(", on Tuesday.\n")
   })
 }
+
+test "a late vote names the day that was missed and the one that's open, however far apart"
+    with scenarios {
+  with_ten_second_turns(() => {
+    rigged.deal([likes_a, likes_a, likes_a])
+    rejoin = start_game_with_tokens()[2]
+    for name in ["ann", "bob"] { _ = send(name, "vote a") }
+    _ = await_time_up("cy")
+    _ = send("cy", "leave")
+    for name in ["ann", "bob"] { _ = send(name, "vote a") }
+    _ = send("cy", rejoin)
+    expect send("cy", "vote b") == "! Too late for Monday's lunch. Vote again for Wednesday's.\n"
+  })
+}
+
+test "a vote that just misses Sunday's count isn't taken for the next game" with scenarios {
+  with_ten_second_turns(() => {
+    start_game()
+    for _ in 0..6 {
+      for name in trio { _ = send(name, "vote a") }
+    }
+
+    for name in ["ann", "bob"] { _ = send(name, "vote a") }
+    _ = await_time_up("cy")
+    expect send("cy", "vote b") == "! The game hasn't started.\n"
+    _ = send("ann", "start")
+    _ = receive("cy")
+    expect send("cy", "vote b") == "! Too late for Sunday's lunch. Vote again for Monday's.\n"
+  })
+}
+
+test "the clock's pass isn't a move that a player has made" with scenarios {
+  scenarios.run(main, settings: ["--listen", "127.0.0.1:8090", "--turn-time", "1s"], () => {
+    seat(["ann"])
+    seat_bots(["rex", "tib"])
+    rigged.deal([likes_a, likes_b, likes_b])
+    _ = send("ann", "start")
+    expect await_time_up("ann").contains("Losers to move: ann.")
+    expect await_time_up("ann").contains("ann passes.")
+    expect send("ann", "vote b") == too_late
+  })
+}
