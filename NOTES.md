@@ -44,6 +44,7 @@
 - `votes NAME` is refused first if it hasn't exactly one word for a name, then if I'm not seated, then if no game is on, and then if that word names nobody at my table.
 - No `Waiting for` sentence names a bot or a player who has left, but one who's cut off is named. With nobody to name, it's left out.
 - When a game ends, the seats of those who are cut off are given up too, and nothing is announced.
+- My time runs out for a count if it has no vote from me or a bot, even if I'm cut off. The three seconds in which a vote is too late start at the latest such count, and outlast a rejoin or a new game at that table. The refusal names the day of that count, and the day that's open. A pass that I type is a move that I've made, but the clock's pass and a bot's move aren't.
 - The clock starts afresh for each day's vote and each loser's move, and for nothing else. It runs even with nobody connected. It and the wait for a cut-off player may each end up to a second late, and end in the order in which they ran out.
 - Rejoining closes any other connection that has the seat, and drops its waiting lines. That isn't a cut. A wrong token ends the connection.
 - Any other refused command gets a line that begins with `!`, and the connection stays open. A line of over 1,024 bytes ends it, and so do 64 KB of unsent output, a minute in which the client takes none of its output, and five minutes' silence when unseated or in the middle of a line.

@@ -20,6 +20,9 @@ const airtime_limit = BucketLimit { n: 10 << 10, per: 1s, burst: 4 << 10 }
 // This covers the news of a player's arrival, and of their being cut off and leaving.
 const arrival_size = 256
 
+// For this long after a player's time has run out, their vote was probably meant for that count.
+const late_vote_window = 3s
+
 pub type ClientId = distinct Int
 pub data Letter { to: ClientId, text: Text }
 
@@ -27,9 +30,13 @@ pub data Letter { to: ClientId, text: Text }
 // seat until it ends.
 type Presence = connected(ClientId) | cut_off(since: MonotonicTime) | left | bot
 
-// Whoever has a member's token may take their seat, so a bot has none.
-type Member { name: Text, token: Token?, presence: Presence }
-  claim if @presence is :bot { @token is none }
+// A count for which a player's time ran out.
+data Miss { day: Size, at: MonotonicTime }
+
+// Whoever has a member's token may take their seat, so a bot has none. `miss` is their latest,
+// until they vote or move.
+type Member { name: Text, token: Token?, presence: Presence, miss: Miss? = none }
+  claim if @presence is :bot { @token is none and @miss is none }
 
 fn Member.client(self) -> ClientId? {
   if @presence is :connected(client) { client } else { none }
@@ -299,6 +306,13 @@ fn Party.overdue_wait(self, now: MonotonicTime) -> Wait? {
 // Ends a turn that has taken too long.
 fn Party.call_time(edit self) {
   @announce("Time's up.")
+  if @game is some(game) and game.phase is :voting(_) {
+    miss = Miss { day: game.served.size, at: Clock.monotonic() }
+    for seat in game.awaited() {
+      if not @members[seat].is_played_by_bot() { @members[seat].miss = miss }
+    }
+  }
+
   @end_turn()
   @end_finished_turns()
 }
@@ -323,6 +337,13 @@ fn Party.vote(edit self, seat: Seat, side: Side) {
   claim before Game.vote(_, voter, cast) { voter == seat and cast == side }
 
   edit game = @game else fail Refusal.not_started
+  if game.phase is :voting(_)
+      and @members[seat].miss.take() is some(miss)
+      and Clock.monotonic() - miss.at < late_vote_window {
+    // This isn't a Refusal, which would be undone, and so refuse the next vote too.
+    return @tell(seat, views.too_late(game, miss.day))
+  }
+
   is_first_vote = game.awaited().has(seat)
   game.vote(seat, side)
   reply = views.vote_taken(game, side)
@@ -338,6 +359,7 @@ fn Party.move(edit self, seat: Seat, move: Move) {
 
   edit game = @game else fail Refusal.not_started
   game.move(seat, move)
+  @members[seat].miss = none
   @report_move(seat, move)
 }
 

@@ -34,6 +34,7 @@ pub type View =
   | waiting_for
   | vote_cast(voter: Seat)
   | vote_taken(Side)
+  | too_late(missed_day: Size)
   | voting_record(voter: Seat)
   | lunch(Ballots)
 
@@ -52,6 +53,7 @@ fn outcome_of(view: View, game: Game, names: [Text], bot_seats: [Seat], viewer: 
     :waiting_for => views.waiting_for(game, names, bot_seats) else ""
     :vote_cast(voter) => views.vote_cast(game, names, bot_seats, voter)
     :vote_taken(side) => views.vote_taken(game, side)
+    :too_late(missed_day) => views.too_late(game, missed_day)
     :voting_record(voter) => views.voting_record(game, names, viewer, voter)
     :lunch(ballots) => views.lunch(game, names, viewer, ballots)
   })

@@ -11,7 +11,8 @@ const turn_time = 30s
 with SharedHall = hall.new(turn_time)
 
 // `points` has what each dish that was served was worth to the player, and `record` has a line on
-// their vote at each count.
+// their vote at each count. `is_late` is set if their next vote comes just after a count that they
+// missed.
 type Player {
   name: Text,
   client: ClientId,
@@ -19,6 +20,7 @@ type Player {
   tastes: Map<Text, Int> = Map(),
   points: List<Int> = [],
   record: List<Text> = [],
+  is_late: Bool = false,
 }
 
 fn visitor(name: Str) -> Player {
@@ -105,6 +107,7 @@ fn Week.run_out_of_time(edit self) {
   _ = tasks.sleep(turn_time)
   shared_state.change(SharedHall, (hall, tx) => hall.call_time(edit tx, "lunch"))
   @all_hear(["Time's up."])
+  for edit player in @players { player.is_late = false }
 }
 
 // What a player does on one day. Picks wrap around the player's heads, and the hydra's parts.
@@ -123,6 +126,12 @@ fn Week.vote(edit self, plans: [Plan]) -> List<Bool?> {
   var votes = List<Bool?>.filled(plans.size, none)
   for seat, plan in plans {
     if plan.vote == :silent { continue }
+    if replace(edit @players[seat].is_late, false) {
+      (missed, today) = (days[@served.size - 1], days[@served.size])
+      @players[seat].send("vote b")
+      @players[seat].hears(["! Too late for {missed}'s lunch. Vote again for {today}'s."])
+    }
+
     for side in plan.vote.name.split_text("_then_") {
       if not votes.has(none) { break }
       is_news = votes[seat] is none
@@ -137,6 +146,7 @@ fn Week.vote(edit self, plans: [Plan]) -> List<Bool?> {
   }
 
   if votes.has(none) { @run_out_of_time() }
+  for seat, vote in votes { @players[seat].is_late = vote is none }
   votes
 }
 
@@ -176,6 +186,7 @@ fn Week.move(edit self, mover: Int, turn: Turn) -> Bool {
   }
 
   @shows_menu(mover, "Your move: sprout HEAD, graft HEAD PLACE, or pass.")
+  @players[mover].is_late = false
   parts = @model.parts()
   heads = parts.filter(part => part > 0 and @model.owners[part - 1] == mover)
   match turn {

@@ -91,6 +91,10 @@ pub fn vote_taken(game: Game, side: Side) -> Text {
   "Your vote is {side.name}: {game.next_meal().dish(side).title}, on {days[game.served.size]}."
 }
 
+pub fn too_late(game: Game, missed_day: Size) -> Text {
+  "! Too late for {days[missed_day]}'s lunch. Vote again for {days[game.served.size]}'s."
+}
+
 pub fn voting_record(game: Game, names: [Text], viewer: Seat, voter: Seat) -> Text {
   record = game.voting_record(viewer, voter)
   if record.is_empty() { return "No votes to show for {names[voter]}." }
