@@ -1255,3 +1255,67 @@ test "the clock's pass isn't a move that a player has made" with scenarios {
     expect send("ann", "vote b") == too_late
   })
 }
+
+// Has everyone vote a until Sunday, when only cy has voted. Returns cy's command to rejoin.
+fn play_until_sunday() -> Text {
+  rejoin = start_game_with_tokens()[2]
+  for _ in 0..6 {
+    for name in trio { _ = send(name, "vote a") }
+  }
+
+  _ = send("cy", "vote a")
+  rejoin
+}
+
+// Has ann and bob cast Sunday's last votes, and returns what a rejoin should say of that game.
+fn finish_week() -> Text {
+  _ = send("ann", "vote a")
+  bill = send("bob", "vote a").cut_text("== The bill ==").1 else panic("there was no bill")
+  _ = receive("ann")
+  "That game is over.\n== The bill =={bill.cut_text("!\n").0}!\n"
+}
+
+test "a player who missed the bill can read it, whatever has become of the table" with scenarios {
+  way = each("hang up", "leave")
+  with_ten_second_turns(() => {
+    rejoin = play_until_sunday()
+    if way == "leave" { _ = send("cy", way) }
+    close("cy")
+    ending = finish_week()
+    _ = receive("cy")
+    expect send("cy", rejoin) == ending
+    for name in ["ann", "bob"] { expect receive(name) == "" }
+    expect send("cy", "look") == "! Sit down first: join NAME.\n"
+
+    seat_bots(["rex"])
+    expect send("ann", "start").contains("== Monday")
+    expect send("cy", rejoin) == ending
+    for name in ["ann", "bob"] { _ = send(name, "quit") }
+    expect send("cy", rejoin) == ending
+
+    reply = write_bytes("cy", "{rejoin.replace("lunch", "cave")}\n", 1s)
+    expect reply.bytes() == "! No seat at that table is kept for that token.\n"
+      and reply.is_closed()
+  })
+}
+
+test "a player who still has their seat reads the bill again, until their next game starts"
+    with scenarios {
+  with_ten_second_turns(() => {
+    rejoin = play_until_sunday()
+    ending = finish_week()
+    _ = receive("phone")
+    reply = send("phone", rejoin)
+    expect reply.starts_with("cy is back.\nAt the table: ") and reply.ends_with(".\n{ending}")
+    expect reply.lines().size == 2 + ending.lines().size
+    expect write_bytes("cy", "", 1s).is_closed() and receive("ann") == "cy is back.\n"
+
+    _ = send("ann", "start")
+    _ = receive("laptop")
+    board = send("laptop", rejoin)
+    expect board == "cy is back.\n{send("laptop", "look")}" and board.contains("Monday's menu:")
+
+    for name in ["ann", "bob", "laptop"] { _ = send(name, "leave") }
+    expect send("laptop", rejoin) == "! No seat at that table is kept for that token.\n"
+  })
+}
