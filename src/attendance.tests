@@ -265,11 +265,20 @@ fn Sitting.expect_records(self, seat: Int) {
   }
 }
 
-// Once the game has ended, seats are only kept for those who are here.
+// Once the game has ended, seats are only kept for those who are here. The others may read its
+// bill, unless they all left before it had one.
 fn Sitting.expect_seats(self) {
   for guest in @guests {
     if guest.standing is :here | :bot { continue }
-    expect send(connect(), guest.rejoin) fails :bad_token
+    client = connect()
+    _ = receive(client)
+    if @day < 7 {
+      expect send(client, guest.rejoin) fails :bad_token
+    } else {
+      send(client, guest.rejoin)
+      expect receive(client).first_items(2) == ["That game is over.", "== The bill =="]
+      expect send(client, "look") fails :not_seated
+    }
   }
 }
 
@@ -343,4 +352,9 @@ test "a vote is too late just when the rules say, whatever its player does after
   missing: List<Event> = [others, :one(2, :vote_b), :pause(8)]
   earlier = List.filled(day, Event.all(:vote_a))
   play_sitting(3, earlier + missing + deeds.map(deed => Event.one(0, deed)), bots)
+}
+
+test "bots don't play a game out to its bill when the timekeeper finds that everyone has left" {
+  saturday: List<Event> = [:all(:drop), :pause(7), :pause(10)]
+  play_sitting(3, List.filled(5, Event.all(:vote_a)) + saturday)
 }

@@ -107,3 +107,49 @@ test "a thousand tables are kept with nobody connected, and one more closes at o
   expect is_open("late") and not is_open("t1") and is_open("next") and not is_open("extra")
   for number in 2..1000 { expect is_open("t{number}") }
 }
+
+// Plays a week to its bill, and has everyone go. Returns a command that rejoins it.
+fn dine(table_name: Str) -> Text {
+  clients = start_game(table_name)
+  offer = receive(clients[0]).cut_text("type: ").1 else panic("no token was given")
+  play_week(clients)
+  for client in clients { disconnect(client) }
+  offer.lines()[0]
+}
+
+fn play_week(clients: [ClientId]) {
+  for _ in 0..7 {
+    for client in clients { send(client, "vote a") }
+  }
+}
+
+fn shows_bill(rejoin: Str) -> Bool {
+  client = connect()
+  send(client, rejoin) catch :bad_token { return false }
+  receive(client).contains("That game is over.\n== The bill ==")
+}
+
+test "the bills of the last thousand games are kept" {
+  set_time_limit(120s)
+  missed = dine("lunch")
+
+  // These players' first bill is dropped along the way, but not their second.
+  regulars = start_game("cave")
+  regular = (receive(regulars[0]).cut_text("type: ").1 else panic("no token was given")).lines()[0]
+  play_week(regulars)
+  send(regulars[0], "start")
+  play_week(regulars)
+
+  _ = abandon("unfinished", "leave")
+  for _ in 0..997 { _ = dine("lunch") }
+  expect shows_bill(missed)
+  _ = dine("lunch")
+  expect not shows_bill(missed)
+  _ = dine("lunch")
+  expect shows_bill(regular)
+
+  // A seat outlasts its bill.
+  _ = dine("lunch")
+  expect not shows_bill(regular)
+  expect receive(regulars[1]).ends_with("p0 is back.\np0 is back.\n")
+}
