@@ -23,6 +23,7 @@
 17. A line of `votes` never gets a player's choice wrong, or gives them a vote that neither they nor a bot cast.
 18. Only I read the reply to my `votes`, and asking changes neither the game nor its clock.
 19. Closing my connection never loses a vote or a move that had reached the server, within the limits that README.md gives.
+20. `rejoin` only shows a bill to someone with a token of that game, and only once it's over.
 
 ## Other rules that players would notice
 - Names of players and tables are 1 to 16 ASCII letters or digits, and are put in lower case.
@@ -46,6 +47,7 @@
 - When a game ends, the seats of those who are cut off are given up too, and nothing is announced.
 - My time runs out for a count if it has no vote from me or a bot, even if I'm cut off. The three seconds in which a vote is too late start at the latest such count, and outlast a rejoin or a new game at that table. The refusal names the day of that count, and the day that's open. A pass that I type is a move that I've made, but the clock's pass and a bot's move aren't.
 - The clock starts afresh for each day's vote and each loser's move, and for nothing else. It runs even with nobody connected. It and the wait for a cut-off player may each end up to a second late, and end in the order in which they ran out.
+- A game that all its people have left has no bill, and is still their tokens' latest game. `rejoin` is refused if I'm seated, even for a game that's over.
 - Rejoining closes any other connection that has the seat, and drops its waiting lines. That isn't a cut. A wrong token ends the connection.
 - Any other refused command gets a line that begins with `!`, and the connection stays open. A line of over 1,024 bytes ends it, and so do 64 KB of unsent output, a minute in which the client takes none of its output, and five minutes' silence when unseated or in the middle of a line.
 - After a burst of 30 lines, a connection is slowed to ten a second.

@@ -2,6 +2,7 @@
 // A change runs on a draft, so a command that's refused or panics leaves everything as it was.
 import shared_state { SharedState, Table, Tx, Visitor }
 import tasks
+import ./archive { Archive }
 import ./command { Command }
 import ./game { Game }
 import ./help
@@ -31,6 +32,7 @@ pub type Hall {
   clients: Table<ClientId, Client> = Table(),
   parties: Table<Text, Party> = Table(),
   unattended: Table<Text, ()> = Table(),
+  archive: Archive = Archive(),
   connections_made: Int = 0,
 }
 
@@ -38,6 +40,7 @@ fn Hall.visit_tables(edit self, edit visitor: Visitor) {
   @clients.visit(edit visitor)
   @parties.visit(edit visitor)
   @unattended.visit(edit visitor)
+  @archive.visit_tables(edit visitor)
 }
 
 pub fn new(turn_time: Duration) -> SharedState<Hall> {
@@ -129,8 +132,17 @@ fn Hall.join(edit self, edit tx: Tx, client: ClientId, name: Str, table_name: St
 
 fn Hall.rejoin(edit self, edit tx: Tx, client: ClientId, table_name: Str, token: Str) {
   if @is_seated(client) { fail Refusal.already_seated }
-  edit party = @parties.get_to_edit(table_name) else fail Refusal.bad_token
-  if party.rejoin(client, token) is some(displaced) {
+  has_seat = @parties.get(table_name) is some(party) and party.keeps_seat_for(token)
+  if has_seat { @take_seat(edit tx, client, table_name, token) }
+  if @archive.find(table_name, token) is some(bill) {
+    @tell(edit tx, client, "That game is over.\n{bill.text}")
+  } else if not has_seat {
+    fail Refusal.bad_token
+  }
+}
+
+fn Hall.take_seat(edit self, edit tx: Tx, client: ClientId, table_name: Str, token: Str) {
+  if @parties.at_to_edit(table_name).rejoin(client, token) is some(displaced) {
     @clients.at_to_edit(displaced).table_name = none
     @dismiss(edit tx, displaced, "! You've rejoined from another connection.")
   }
@@ -156,11 +168,18 @@ pub fn Hall.call_time(edit self, edit tx: Tx, table_name: Str) {
   @settle(edit tx, table_name)
 }
 
-// This follows every change to a party. It delivers the mail, and closes a table that's deserted,
-// or would be one too many with nobody connected.
+// This follows every change to a party. It delivers the mail, keeps the archive up to date, and
+// closes a table that's deserted, or would be one too many with nobody connected.
 fn Hall.settle(edit self, edit tx: Tx, table_name: Str) {
   mail = @parties.at_to_edit(table_name).take_mail()
   for letter in mail { @tell(edit tx, letter.to, letter.text) }
+  for milestone in @parties.at_to_edit(table_name).take_milestones() {
+    match milestone {
+      :started(tokens) => @archive.forget(tokens)
+      :ended(bill) => @archive.keep(table_name, bill)
+    }
+  }
+
   if @parties.at(table_name).is_attended() {
     @unattended.remove(table_name)
     return

@@ -1,7 +1,7 @@
 // The players at one table. A party does no input or output: it leaves mail for the hall to
-// deliver.
+// deliver, and milestones for it to record.
 import rate_limit { Bucket, BucketLimit }
-import sha256
+import ./archive { Bill }
 import ./bot
 import ./command { Action, Command }
 import ./game { Game, is_due }
@@ -25,6 +25,7 @@ const late_vote_window = 3s
 
 pub type ClientId = distinct Int
 pub data Letter { to: ClientId, text: Text }
+pub type Milestone = started(tokens: List<Token>) | ended(Bill)
 
 // A game waits for a player who's cut off, and a bot plays for one who has left. Either keeps their
 // seat until it ends.
@@ -42,9 +43,7 @@ fn Member.client(self) -> ClientId? {
   if @presence is :connected(client) { client } else { none }
 }
 
-fn Member.is_kept_for(self, token: Str) -> Bool {
-  @token is some(own) and sha256.constant_time_eq(own.text, token)
-}
+fn Member.is_kept_for(self, token: Str) -> Bool { @token is some(own) and own.matches(token) }
 
 fn Member.is_played_by_bot(self) -> Bool { @presence is :left | :bot }
 
@@ -66,6 +65,7 @@ pub type Party {
   game: Game? = none,
   turn_began: MonotonicTime? = none,
   mail: List<Letter> = [],
+  milestones: List<Milestone> = [],
 }
 
 pub fn Party.new(turn_time: Duration) -> Party {
@@ -73,6 +73,10 @@ pub fn Party.new(turn_time: Duration) -> Party {
 }
 
 pub fn Party.take_mail(edit self) -> List<Letter> { replace(edit @mail, []) }
+
+pub fn Party.take_milestones(edit self) -> List<Milestone> { replace(edit @milestones, []) }
+
+pub fn Party.keeps_seat_for(self, token: Str) -> Bool { @seat_kept_for(token) is not none }
 
 pub fn Party.is_deserted(self) -> Bool { @members.all(member => member.is_played_by_bot()) }
 
@@ -285,6 +289,7 @@ pub fn Party.keep_time(edit self, now: MonotonicTime) {
     if wait.absentee is some(seat) {
       @see_off(seat)
       @end_finished_turns()
+      if @is_deserted() { @turn_began = none }  // Otherwise bots could play on to a bill.
     } else {
       @call_time()
     }
@@ -330,6 +335,7 @@ fn Party.begin(edit self, take game: Game) {
   @announce("The hydra wakes up hungry. You have {@turn_time} for each vote or move.")
   for seat in game.seats() { @tell(seat, views.tastes(game, seat)) }
   @game = game
+  @milestones.push(:started(@tokens()))
   @open_turn()
 }
 
@@ -462,7 +468,9 @@ fn Party.open_turn(edit self) {
       }
     }
     :over => {
-      @announce("\n{views.bill(game, names)}")
+      bill = Bill(game, names, @tokens())
+      @announce("\n{bill.text}")
+      @milestones.push(:ended(bill))
       @game = none
       @members.retain(member => member.presence is :connected(_) | :bot)
       @announce(@start_hint())
@@ -509,6 +517,8 @@ fn Party.seat_kept_for(self, token: Str) -> Seat? {
 }
 
 fn Party.names(self) -> List<Text> { @members.map(member => member.name) }
+
+fn Party.tokens(self) -> List<Token> { @members.filter_map(member => member.token) }
 
 fn Party.bot_seats(self) -> List<Seat> { @seats_where(member => member.is_played_by_bot()) }
 
