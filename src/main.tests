@@ -1,6 +1,7 @@
 // These tests run the real main on a simulated network and clock.
 import tasks
 import server/scenarios { checkpoint, close, send_sigterm, wait, write_bytes, write_bytes_until }
+import ./menu
 import ./rigged { likes_a, likes_b }
 
 fn with_server(scenario: fn()) {
@@ -1317,5 +1318,29 @@ test "a player who still has their seat reads the bill again, until their next g
 
     for name in ["ann", "bob", "laptop"] { _ = send(name, "leave") }
     expect send("laptop", rejoin) == "! No seat at that table is kept for that token.\n"
+  })
+}
+
+test "a player who rejoins reads every lunch so far, and nobody else does" with scenarios {
+  with_ten_second_turns(() => {
+    tastes: List<menu.Flavor> = [:slimy, :sour, :crunchy, :smoky, :spicy, :sweet]
+    rigged.deal([likes_a, likes_a, tastes], rigged.meals[5..] + rigged.meals[..5])
+    rejoin = start_game_with_tokens()[2]
+    for name in ["ann", "bob", "cy", "cy"] { _ = send(name, "vote a") }
+    close("cy")
+    for name in ["ann", "bob"] { _ = send(name, "vote a") }
+    for name in trio { _ = receive(name) }
+
+    reply = send("cy", rejoin)
+    board = send("cy", "look")
+    expect board.starts_with("f1\n") and board.contains("\nYour score is 4.\n")
+    expect reply == """
+      cy is back.
+      Eaten so far:
+      Monday: smoked eels, worth 3 to you.
+      Tuesday: swamp soup, worth 1 to you.
+      {board}
+      """
+    for name in ["ann", "bob"] { expect receive(name) == "cy is back.\n" }
   })
 }

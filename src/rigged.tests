@@ -9,10 +9,10 @@ pub const likes_a: List<Flavor> = Flavor.all.reversed()
 pub const likes_b: List<Flavor> = likes_a.reversed()
 
 // The players keep the order in which they sat down.
-pub fn deal(rankings: [List<Flavor>]) {
+pub fn deal(rankings: [List<Flavor>], week: [Meal] = meals) {
   for at in 0..rankings.size { Random.below.answer_next(at) }
   for ranking in rankings { shuffle_to(ranking.map(flavor => Int(flavor))) }
-  dishes = meals.flat_map(meal => [meal.a, meal.b]) + [Dish.kraken]
+  dishes = week.flat_map(meal => [meal.a, meal.b]) + [Dish.kraken]
   shuffle_to(dishes.map(dish => Int(dish)))
 }
 
