@@ -1,11 +1,12 @@
 // Has players come and go during a game, and predicts the news from a plain model of who's waited
 // for, and how long, and of what a bot does for those who aren't. People's moves are all passes.
-// The model also predicts what `votes` lists for each of them, and which votes come too late.
+// The model also predicts what `votes` lists for each of them, which votes come too late, and what
+// they read on rejoining.
 import shared_state
 import tasks
 import ./command { parse }
 import ./hall { SharedHall }
-import ./menu { Flavor, days }
+import ./menu { Dish, Flavor, days }
 import ./model { Model }
 import ./party { ClientId }
 import ./referee { label, letter, lines_of }
@@ -61,20 +62,20 @@ type Sitting {
   now: Int = 0,
   turn_began: Int = 0,
   day: Int = 0,
+  eaten: List<Dish> = [],
   movers: List<Int> = [],
   news: List<Text> = [],
 }
 
 fn ranking_at(seat: Int) -> List<Flavor> { List.filled_by(6, at => Flavor.all[(seat + at) % 6]) }
 
-fn favors_b(seat: Int, day: Int) -> Bool {
-  meal = rigged.meals[day]
+fn worth_at(seat: Int, dish: Dish) -> Int {
   ranking = ranking_at(seat)
-  points = [meal.a, meal.b].map(dish => {
-    [dish.first, dish.second].sum(flavor => Int(ranking.find(flavor) else panic("no such flavor")))
-  })
+  [dish.first, dish.second].sum(flavor => Int(ranking.find(flavor) else panic("no such flavor")))
+}
 
-  points[1] > points[0]
+fn favors_b(seat: Int, day: Int) -> Bool {
+  worth_at(seat, rigged.meals[day].b) > worth_at(seat, rigged.meals[day].a)
 }
 
 fn vote_line(day: Int, is_for_b: Bool?) -> Text {
@@ -141,6 +142,7 @@ fn Sitting.count_votes(edit self) {
 
   has_b_won = @hydra.votes_for_b(@hydra.lowest_fork(), votes)
   @news.append(referee.count(@hydra, @guests.map(guest => guest.name), votes).filter(is_news))
+  @eaten.push(if has_b_won { rigged.meals[@day].b } else { rigged.meals[@day].a })
   @day += 1
   for seat, is_for_b in votes {
     if is_for_b != has_b_won and @day < 7 { @movers.push(seat) }
@@ -231,11 +233,31 @@ fn Sitting.act(edit self, seat: Int, deed: Deed) {
     }
     :rejoin => {
       @guests[seat].client = connect()
+      _ = receive(@guests[seat].client)
       send(@guests[seat].client, @guests[seat].rejoin)
       disconnect(client)  // This may have been open until now.
-      @mark(seat, :here, "is back.")
+      @guests[seat].standing = :here
+      @expect_return(seat)
     }
   }
+}
+
+// The guest reads every lunch so far, and then what `look` shows. The others just read one line.
+fn Sitting.expect_return(self, seat: Int) {
+  client = @guests[seat].client
+  var lines: List<Text> = ["{@guests[seat].name} is back."]
+  for guest in @guests {
+    if guest.standing == :here and guest.client != client { expect receive(guest.client) == lines }
+  }
+
+  if not @eaten.is_empty() { lines.push("Eaten so far:") }
+  for day, dish in @eaten {
+    lines.push("{days[day]}: {dish.title}, worth {worth_at(seat, dish)} to you.")
+  }
+
+  reply = receive(client)
+  send(client, "look")
+  expect reply == lines + receive(client)
 }
 
 fn Sitting.expect_news(edit self) {
