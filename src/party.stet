@@ -170,6 +170,7 @@ pub fn Party.rejoin(edit self, client: ClientId, token: Str) -> ClientId? {
   displaced = @members[seat].client()
   @members[seat].presence = :connected(client)
   @announce("{@members[seat].name} is back.")
+  if @game is some(game) and views.eaten(game, seat) is some(lunches) { @tell(seat, lunches) }
   @tell(seat, @overview(seat))
   displaced
 }

@@ -37,6 +37,7 @@ pub type View =
   | too_late(missed_day: Size)
   | voting_record(voter: Seat)
   | lunch(Ballots)
+  | eaten
 
 type Outcome = shown(Text) | refused(Refusal)
 
@@ -56,6 +57,7 @@ fn outcome_of(view: View, game: Game, names: [Text], bot_seats: [Seat], viewer: 
     :too_late(missed_day) => views.too_late(game, missed_day)
     :voting_record(voter) => views.voting_record(game, names, viewer, voter)
     :lunch(ballots) => views.lunch(game, names, viewer, ballots)
+    :eaten => views.eaten(game, viewer) else ""
   })
 }
 

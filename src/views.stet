@@ -122,6 +122,17 @@ pub fn lunch(game: Game, names: [Text], viewer: Seat, ballots: Ballots) -> Text 
   lines.join("\n")
 }
 
+// Returns none before the first lunch.
+pub fn eaten(game: Game, viewer: Seat) -> Text? {
+  if game.served.is_empty() { return none }
+  lines = List.filled_by(game.served.size, day => {
+    dish = game.served[day]
+    "{days[day]}: {dish.title}, worth {game.tastes[viewer].points(dish)} to you."
+  })
+
+  "Eaten so far:\n{lines.join("\n")}"
+}
+
 pub fn move_made(name: Str, move: Move) -> Text {
   match move {
     :sprout(head) => "{name} splits h{head} in two."
