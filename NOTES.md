@@ -1,8 +1,5 @@
 # Notes
 
-## Open questions
-- Should `votes` list a vote that's still open? Its ticket doesn't say to leave one out, but rule 7 keeps it secret. So today's line is only shown to the voter until the count, as `look` shows them their own vote.
-
 ## Rules that must always hold
 1. Each fork casts exactly one vote: that of most of its direct branches, or in a tie, that of the oldest.
 2. Voting for a dish never makes it lose, and a dish that everyone votes for is served.
@@ -13,7 +10,7 @@
 7. Nobody is shown my tastes before the game ends, or my vote before the count. A bot that stands in for me votes by my tastes, so the count then shows which of the two dishes they favor, and no more.
 8. Nobody takes my seat without my token, which can't be guessed and is shown only to me.
 9. Whatever my rivals do, their talk, their comings and goings and those of their bots send me at most 32 KB at once, and then 64 KB a second.
-10. If I'm cut off, and rejoin my table before that turn's clock runs out, I've lost no vote and no move. That's the turn in which I was cut off: a later one only waits for me until I've left.
+10. If I'm cut off, and rejoin my table before that turn's clock runs out, I've lost no vote and no move. That's the turn in which I was cut off: a later one only waits for me until I've left. There are two exceptions: my table closes at once if nobody is connected to it and 1,000 such tables are already kept, and a full server refuses my connection, and so my `rejoin`.
 11. No coming or going makes a turn last longer than its clock allows.
 12. A bot never cheats: its vote and its move are the same whatever the other players' tastes are, and whatever they've voted for in a vote that's still open.
 13. A bot's move is always legal, and no legal move would give it more power.
@@ -24,6 +21,7 @@
 18. Only I read the reply to my `votes`, and asking changes neither the game nor its clock.
 19. Closing my connection never loses a vote or a move that had reached the server, within the limits that README.md gives.
 20. `rejoin` only shows a bill to someone with a token of that game, and only once it's over.
+21. Until the count, today's line of `votes` is shown only to the voter.
 
 ## Other rules that players would notice
 - Names of players and tables are 1 to 16 ASCII letters or digits, and are put in lower case.
