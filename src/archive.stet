@@ -12,7 +12,7 @@ const max_bills = 1000
 pub type Bill { pub readonly text: Text, pub readonly tokens: List<Token> }
 
 pub fn Bill.new(game: Game, names: [Text], take tokens: List<Token>) -> Bill {
-  require game.phase is :over
+  proved require game.phase is :over
 
   Bill { text: views.bill(game, names), tokens }
 }
@@ -52,6 +52,8 @@ pub fn Archive.forget(edit self, tokens: [Token]) {
 }
 
 pub fn Archive.find(self, table_name: Str, token: Str) -> read Bill? {
+  claim if result is some(bill) { bill.tokens.any(own => own.text == token) }
+
   entry = @entries.at(try @latest.get(digest(token)))
   is_theirs = entry.table_name == table_name and entry.bill.tokens.any(own => own.matches(token))
   if is_theirs { entry.bill } else { none }

@@ -131,6 +131,9 @@ fn Hall.join(edit self, edit tx: Tx, client: ClientId, name: Str, table_name: St
 }
 
 fn Hall.rejoin(edit self, edit tx: Tx, client: ClientId, table_name: Str, token: Str) {
+  // A bill is only looked up by the token that the client gave.
+  claim before Archive.find(_, _, given) { given == token }
+
   if @is_seated(client) { fail Refusal.already_seated }
   has_seat = @parties.get(table_name) is some(party) and party.keeps_seat_for(token)
   if has_seat { @take_seat(edit tx, client, table_name, token) }

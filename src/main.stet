@@ -3,12 +3,14 @@ import cli
 import net
 import tasks
 import server/listener
+import ./archive { Archive, Bill }
 import ./game { Game }
 import ./hall { Hall, SharedHall }
 import ./party { Party }
 import ./privacy
 import ./talk
 import ./timekeeper
+import ./views
 
 type TurnTime = Duration where it >= 1s, "has to be at least 1s"
 
@@ -37,6 +39,9 @@ claim never uses Party.see_off except [
 ]
 
 claim never uses Party.leave except [Hall.run]
+claim never uses views.bill except [Bill.new]
+claim never uses Bill.new except [Party.open_turn]
+claim never uses Archive.find except [Hall.rejoin]
 
 // The exit code is 2 for a bad option, and 1 for any other failure.
 fn main() {

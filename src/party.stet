@@ -343,6 +343,19 @@ fn Party.begin(edit self, take game: Game) {
 fn Party.vote(edit self, seat: Seat, side: Side) {
   claim before Game.vote(_, voter, cast) { voter == seat and cast == side }
 
+  // A vote that's too late changes neither the game nor its clock, and only the voter is told. Any
+  // other vote is taken, and so is the next one.
+  claim if succeeds {
+    @members[seat].miss is none
+      and if Game.vote never called {
+        (old @members)[seat].miss is some(miss)
+          and last Clock.monotonic returned now
+          and now - miss.at < 3s
+          and identical(self, Party { ..old self, members: @members, mail: @mail })
+          and every letter in @mail[old @mail.size..] { @members[seat].client() == letter.to }
+      }
+  }
+
   edit game = @game else fail Refusal.not_started
   if game.phase is :voting(_)
       and @members[seat].miss.take() is some(miss)
@@ -453,6 +466,12 @@ fn Party.report_lunch(edit self, ballots: Ballots) {
 }
 
 fn Party.open_turn(edit self) {
+  // A bill is only kept for the people who have a seat in its game.
+  claim before Bill.new(game, _, tokens) {
+    old @game == game
+      and every token in tokens { (old @members).any(member => member.token == token) }
+  }
+
   game = @game else panic("there's no game")
   (names, bot_seats) = (@names(), @bot_seats())
   @turn_began = if game.phase is :over { none } else { Clock.monotonic() }
