@@ -10,6 +10,7 @@ import ./menu { Dish, Flavor, days }
 import ./model { Model }
 import ./party { ClientId }
 import ./referee { label, letter, lines_of }
+import ./replies { rejoin_in }
 import ./rigged
 
 const turn_seconds = 10
@@ -87,8 +88,7 @@ fn start_sitting(count: Size, bots: Size) -> Sitting {
   var guests = List.filled_by(count - bots, number => {
     client = connect()
     send(client, "join p{number}")
-    rejoin = receive(client).filter_map(line => line.cut_text("type: ").1.map(rest => "{rest}"))[0]
-    Guest { name: "p{number}", client, rejoin }
+    Guest { name: "p{number}", client, rejoin: rejoin_in(receive(client).join("\n")) }
   })
 
   for number in guests.size..count {

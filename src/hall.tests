@@ -1,4 +1,5 @@
 import ./command { parse }
+import ./replies { rejoin_in }
 
 with SharedHall = new(2m)
 
@@ -61,11 +62,11 @@ test "a client may fall 64 KB behind, and no further" {
 // Returns a command that rejoins it.
 fn abandon(table_name: Str, last_line: Str = "") -> Text {
   clients = start_game(table_name)
-  offer = receive(clients[0]).cut_text("type: ").1 else panic("no token was given")
+  rejoin = rejoin_in(receive(clients[0]))
   for client in clients[..2] { disconnect(client) }
   send(clients[2], last_line)
   disconnect(clients[2])
-  offer.lines()[0]
+  rejoin
 }
 
 // Cuts off the only person in a game with bots.
@@ -111,10 +112,10 @@ test "a thousand tables are kept with nobody connected, and one more closes at o
 // Plays a week to its bill, and has everyone go. Returns a command that rejoins it.
 fn dine(table_name: Str) -> Text {
   clients = start_game(table_name)
-  offer = receive(clients[0]).cut_text("type: ").1 else panic("no token was given")
+  rejoin = rejoin_in(receive(clients[0]))
   play_week(clients)
   for client in clients { disconnect(client) }
-  offer.lines()[0]
+  rejoin
 }
 
 fn play_week(clients: [ClientId]) {
@@ -135,7 +136,7 @@ test "the bills of the last thousand games are kept" {
 
   // These players' first bill is dropped along the way, but not their second.
   regulars = start_game("cave")
-  regular = (receive(regulars[0]).cut_text("type: ").1 else panic("no token was given")).lines()[0]
+  regular = rejoin_in(receive(regulars[0]))
   play_week(regulars)
   send(regulars[0], "start")
   play_week(regulars)

@@ -2,6 +2,7 @@
 import tasks
 import server/scenarios { checkpoint, close, send_sigterm, wait, write_bytes, write_bytes_until }
 import ./menu
+import ./replies { game_over_text, rejoin_in, token_of }
 import ./rigged { likes_a, likes_b }
 
 fn with_server(scenario: fn()) {
@@ -289,16 +290,13 @@ test "a game that nobody plays runs out, and then its clock stops" with scenario
 }
 
 // Seats a player, and returns the command that takes their seat back.
-fn seat_with_token(name: Str) -> Text {
-  offer = send(name, "join {name}").cut_text("type: ").1 else panic("no token was given")
-  offer.lines()[0]
-}
+fn seat_with_token(name: Str) -> Text { rejoin_in(send(name, "join {name}")) }
 
 // Starts a game, and returns the command that takes ann's seat back.
 fn start_game_with_token() -> Text {
   seat(["bob", "cy"])
   rejoin = seat_with_token("ann")
-  expect not send("bob", "start").contains(rejoin.last_bytes(32))
+  expect not send("bob", "start").contains(token_of(rejoin))
   for name in trio { _ = receive(name) }
   rejoin
 }
@@ -347,7 +345,7 @@ test "every digit of a token is new each time, and only its owner is told it" wi
     seat(["bob"])
     var tokens = List<Text>()
     for _ in 0..12 {
-      token = seat_with_token("ann").trim_prefix("rejoin lunch ")
+      token = token_of(seat_with_token("ann"))
       expect token.size == 32 and not (send("bob", "look") + send("ann", "leave")).contains(token)
       tokens.push(token)
     }
@@ -1072,7 +1070,7 @@ fn start_game_awaiting_ann(table_name: Str) -> Text {
     _ = send("{table_name} {name}", line)
   }
 
-  (offers[0].cut_text("type: ").1 else panic("no token was given")).lines()[0]
+  rejoin_in(offers[0])
 }
 
 test "whenever a player closes, the table reads what it would have if they'd waited for the replies" (
@@ -1271,9 +1269,9 @@ fn play_until_sunday() -> Text {
 // Has ann and bob cast Sunday's last votes, and returns what a rejoin should say of that game.
 fn finish_week() -> Text {
   _ = send("ann", "vote a")
-  bill = send("bob", "vote a").cut_text("== The bill ==").1 else panic("there was no bill")
+  ending = game_over_text(send("bob", "vote a"))
   _ = receive("ann")
-  "That game is over.\n== The bill =={bill.cut_text("!\n").0}!\n"
+  ending
 }
 
 test "a player who missed the bill can read it, whatever has become of the table" with scenarios {

@@ -5,6 +5,7 @@ import tasks
 import ./command { parse }
 import ./hall { SharedHall }
 import ./party { ClientId }
+import ./replies { game_over_text, rejoin_in, token_of }
 
 with SharedHall = hall.new(10s)
 
@@ -40,8 +41,7 @@ fn Club.join(edit self) {
   if @is_playing or @guests.count(guest => guest.standing == :here) == 5 { return }
   client = connect()
   send(client, "join p{@guests.size}")
-  offer = receive(client).cut_text("rejoin lunch ").1 else panic("no token was given")
-  @guests.push(Guest { client, token: offer.lines()[0] })
+  @guests.push(Guest { client, token: token_of(rejoin_in(receive(client))) })
   if not replace(edit @has_bots, true) {
     for name in ["rex", "tib"] { send(client, "bot {name}") }
   }
@@ -64,15 +64,11 @@ fn Club.run_out_the_clock(edit self) {
     shared_state.change(SharedHall, (hall, tx) => hall.call_time(edit tx, "lunch"))
   }
 
-  bill = @host().map(host => {
-    rest = receive(host).cut_text("== The bill ==").1 else panic("there was no bill")
-    "That game is over.\n== The bill =={rest.cut_text("!\n").0}!\n"
-  })
-
+  ending = @host().map(host => game_over_text(receive(host)))
   @is_playing = false
   for edit guest in @guests {
     if guest.standing == :unseated { continue }
-    guest.ending = bill else ""
+    guest.ending = ending else ""
     if guest.standing != :here { guest.standing = :unseated }
   }
 }

@@ -4,6 +4,7 @@ import ./hall
 import ./menu { Dish, days }
 import ./model { Model }
 import ./referee { label, letter, lines_of }
+import ./replies { rejoin_in }
 import ./seats { PlayerCount, max_players }
 
 const turn_time = 30s
@@ -314,7 +315,7 @@ test "coming and going uses airtime too, and a refused attempt uses none" {
   var players = List.filled_by(6, number => visitor("{number}".repeat(16)))
   for edit player in players { player.send("join {player.name}") }
   for edit player in players { player.fetch() }
-  rejoin = players[1].unread.filter_map(line => line.cut_text("type: ").1)[0]
+  rejoin = rejoin_in(players[1].unread.join("\n"))
   lines: List<Text> = if each(true, false) { [rejoin] } else { ["join {"z".repeat(16)}", "leave"] }
   players[0].unread.clear()
   _ = tasks.sleep(1s)
