@@ -2,9 +2,8 @@
 // for, and how long, and of what a bot does for those who aren't. People's moves are all passes.
 // The model also predicts what `votes` lists for each of them, which votes come too late, and what
 // they read on rejoining.
-import shared_state
 import tasks
-import ./command { parse }
+import ./clients { connect, disconnect, keep_time, overdue_tables, receive, receive_lines, send }
 import ./hall { SharedHall }
 import ./menu { Dish, Flavor, days }
 import ./model { Model }
@@ -16,22 +15,6 @@ import ./rigged
 const turn_seconds = 10
 
 with SharedHall = hall.new(1s * turn_seconds)
-
-fn connect() -> ClientId {
-  shared_state.change(SharedHall, (hall, tx) => hall.connect(edit tx))
-}
-
-fn disconnect(client: ClientId) {
-  shared_state.change(SharedHall, (hall, tx) => hall.disconnect(edit tx, client))
-}
-
-fn send(client: ClientId, line: Str) {
-  shared_state.change(SharedHall, (hall, tx) => hall.run(edit tx, client, parse(line)))
-}
-
-fn receive(client: ClientId) -> List<Text> {
-  lines_of(shared_state.change(SharedHall, (hall, _) => hall.take_outbox(client)).text)
-}
 
 fn is_news(line: Str) -> Bool {
   [" is cut off.", " is back.", " leaves.", " passes.", "Time's up.", " for b)", " =="].any(
@@ -88,7 +71,7 @@ fn start_sitting(count: Size, bots: Size) -> Sitting {
   var guests = List.filled_by(count - bots, number => {
     client = connect()
     send(client, "join p{number}")
-    Guest { name: "p{number}", client, rejoin: rejoin_in(receive(client).join("\n")) }
+    Guest { name: "p{number}", client, rejoin: rejoin_in(receive(client)) }
   })
 
   for number in guests.size..count {
@@ -172,10 +155,7 @@ fn Sitting.mark(edit self, seat: Int, standing: Standing, news: Str) {
 // The timekeeper may be late, and then it has to catch up on each second in order.
 fn Sitting.wait(edit self, seconds: Int) {
   _ = tasks.sleep(1s * seconds)
-  now = Clock.monotonic()
-  for table_name in shared_state.read(SharedHall, hall => hall.overdue_tables(now)) {
-    shared_state.change(SharedHall, (hall, tx) => hall.call_time(edit tx, table_name))
-  }
+  for table_name in overdue_tables() { keep_time(table_name) }
 
   @now += seconds
   for second in @now - seconds..=@now {
@@ -204,10 +184,10 @@ fn Sitting.act(edit self, seat: Int, deed: Deed) {
     :vote_a | :vote_b => if @movers.is_empty() {
       send(client, "vote {letter(deed == :vote_b)}")
       if @guests[seat].missed.take() is some((day, at)) and @now < at + 3 {
-        expect receive(client)
+        expect receive_lines(client)
           == ["! Too late for {days[day]}'s lunch. Vote again for {days[@day]}'s."]
         for guest in @guests {
-          if guest.standing == :here { expect receive(guest.client) == [] }
+          if guest.standing == :here { expect receive_lines(guest.client) == [] }
         }
 
         return
@@ -233,7 +213,6 @@ fn Sitting.act(edit self, seat: Int, deed: Deed) {
     }
     :rejoin => {
       @guests[seat].client = connect()
-      _ = receive(@guests[seat].client)
       send(@guests[seat].client, @guests[seat].rejoin)
       disconnect(client)  // This may have been open until now.
       @guests[seat].standing = :here
@@ -247,7 +226,9 @@ fn Sitting.expect_return(self, seat: Int) {
   client = @guests[seat].client
   var lines: List<Text> = ["{@guests[seat].name} is back."]
   for guest in @guests {
-    if guest.standing == :here and guest.client != client { expect receive(guest.client) == lines }
+    if guest.standing == :here and guest.client != client {
+      expect receive_lines(guest.client) == lines
+    }
   }
 
   if not @eaten.is_empty() { lines.push("Eaten so far:") }
@@ -255,14 +236,14 @@ fn Sitting.expect_return(self, seat: Int) {
     lines.push("{days[day]}: {dish.title}, worth {worth_at(seat, dish)} to you.")
   }
 
-  reply = receive(client)
+  reply = receive_lines(client)
   send(client, "look")
-  expect reply == lines + receive(client)
+  expect reply == lines + receive_lines(client)
 }
 
 fn Sitting.expect_news(edit self) {
   for guest in @guests {
-    if guest.standing == :here { expect receive(guest.client).filter(is_news) == @news }
+    if guest.standing == :here { expect receive_lines(guest.client).filter(is_news) == @news }
   }
 
   @news.clear()
@@ -279,11 +260,11 @@ fn Sitting.expect_records(self, seat: Int) {
     }
 
     send(asker.client, "votes {voter.name}")
-    expect receive(asker.client) == referee.voting_record(voter.name, lines)
+    expect receive_lines(asker.client) == referee.voting_record(voter.name, lines)
   }
 
   for guest in @guests {
-    if guest.standing == :here { expect receive(guest.client) == [] }
+    if guest.standing == :here { expect receive_lines(guest.client) == [] }
   }
 }
 
@@ -293,12 +274,11 @@ fn Sitting.expect_seats(self) {
   for guest in @guests {
     if guest.standing is :here | :bot { continue }
     client = connect()
-    _ = receive(client)
     if @day < 7 {
       expect send(client, guest.rejoin) fails :bad_token
     } else {
       send(client, guest.rejoin)
-      expect receive(client).first_items(2) == ["That game is over.", "== The bill =="]
+      expect receive_lines(client).first_items(2) == ["That game is over.", "== The bill =="]
       expect send(client, "look") fails :not_seated
     }
   }

@@ -1,23 +1,7 @@
-import ./command { parse }
+import ./clients { connect, disconnect, keep_time, overdue_tables, receive, send }
 import ./replies { rejoin_in }
 
 with SharedHall = new(2m)
-
-fn connect() -> ClientId {
-  shared_state.change(SharedHall, (hall, tx) => hall.connect(edit tx))
-}
-
-fn send(client: ClientId, line: Str) {
-  shared_state.change(SharedHall, (hall, tx) => hall.run(edit tx, client, parse(line)))
-}
-
-fn receive(client: ClientId) -> Text {
-  shared_state.change(SharedHall, (hall, _) => hall.take_outbox(client)).text
-}
-
-fn disconnect(client: ClientId) {
-  shared_state.change(SharedHall, (hall, tx) => hall.disconnect(edit tx, client))
-}
 
 fn start_game(table_name: Str) -> List<ClientId> {
   clients = List.filled_by(3, _ => connect())
@@ -29,12 +13,11 @@ fn start_game(table_name: Str) -> List<ClientId> {
 test "a table that moves on just after it's found overdue keeps its new turn" {
   clients = start_game("lunch")
   _ = tasks.sleep(2m)
-  now = Clock.monotonic()
-  expect shared_state.read(SharedHall, hall => hall.overdue_tables(now)) == ["lunch"]
+  expect overdue_tables() == ["lunch"]
 
   for client in clients { send(client, "vote a") }
   _ = receive(clients[0])
-  shared_state.change(SharedHall, (hall, tx) => hall.call_time(edit tx, "lunch"))
+  keep_time("lunch")
   expect receive(clients[0]) == ""
 }
 
@@ -44,7 +27,7 @@ test "nothing is kept of a connection or a table that has closed" {
   }
 
   _ = tasks.sleep(2m)
-  shared_state.change(SharedHall, (hall, tx) => hall.call_time(edit tx, "cave"))
+  keep_time("cave")
   expect shared_state.read(SharedHall, hall => hall.clients.size() + hall.parties.size()) == 0
   expect shared_state.read(SharedHall, hall => hall.unattended.is_empty())
 }
@@ -100,9 +83,7 @@ test "a thousand tables are kept with nobody connected, and one more closes at o
 
   // A table that's kept isn't counted again as its clock runs, and makes room when it closes.
   _ = tasks.sleep(2m - 1s)
-  for table_name in ["late", "t1"] {
-    shared_state.change(SharedHall, (hall, tx) => hall.call_time(edit tx, table_name))
-  }
+  for table_name in ["late", "t1"] { keep_time(table_name) }
 
   for table_name in ["next", "extra"] { _ = abandon(table_name) }
   expect is_open("late") and not is_open("t1") and is_open("next") and not is_open("extra")

@@ -1,27 +1,12 @@
 // Has people come and go at one table over many games, and predicts from a plain model what each
 // token gets from `rejoin`: a seat, a bill, both or neither.
-import shared_state
 import tasks
-import ./command { parse }
+import ./clients { connect, disconnect, keep_time, receive, send }
 import ./hall { SharedHall }
 import ./party { ClientId }
 import ./replies { game_over_text, rejoin_in, token_of }
 
 with SharedHall = hall.new(10s)
-
-fn receive(client: ClientId) -> Text {
-  shared_state.change(SharedHall, (hall, _) => hall.take_outbox(client)).text
-}
-
-fn connect() -> ClientId {
-  client = shared_state.change(SharedHall, (hall, tx) => hall.connect(edit tx))
-  _ = receive(client)
-  client
-}
-
-fn send(client: ClientId, line: Str) {
-  shared_state.change(SharedHall, (hall, tx) => hall.run(edit tx, client, parse(line)))
-}
 
 // `away` is cut off from a game, and `unseated` has no seat to take back.
 type Standing = here | away | left | unseated
@@ -61,7 +46,7 @@ fn Club.run_out_the_clock(edit self) {
   if not @is_playing { return }
   for _ in 0..7 * 6 {
     _ = tasks.sleep(10s)
-    shared_state.change(SharedHall, (hall, tx) => hall.call_time(edit tx, "lunch"))
+    keep_time("lunch")
   }
 
   ending = @host().map(host => game_over_text(receive(host)))
@@ -78,7 +63,7 @@ fn Club.go(edit self, pick: u8, standing: Standing) {
   edit guest = @guests[pick % @guests.size]
   if guest.standing != :here { return }
   if standing == :left { send(guest.client, "leave") }
-  shared_state.change(SharedHall, (hall, tx) => hall.disconnect(edit tx, guest.client))
+  disconnect(guest.client)
   guest.standing = if @is_playing { standing } else { :unseated }
 }
 

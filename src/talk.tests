@@ -1,5 +1,6 @@
 // Plays whole weeks through the hall, from a real deal, and predicts every line that each player is
 // sent. The only secrets that go into a player's lines are their own, so a leak fails too.
+import ./clients { connect, keep_time, receive_lines }
 import ./hall
 import ./menu { Dish, days }
 import ./model { Model }
@@ -24,15 +25,11 @@ type Player {
   is_late: Bool = false,
 }
 
-fn visitor(name: Str) -> Player {
-  Player { name, client: shared_state.change(SharedHall, (hall, tx) => hall.connect(edit tx)) }
-}
+fn visitor(name: Str) -> Player { Player { name, client: connect() } }
 
-fn Player.fetch(edit self) {
-  outbox = shared_state.change(SharedHall, (hall, _) => hall.take_outbox(@client))
-  @unread.append(lines_of(outbox.text))
-}
+fn Player.fetch(edit self) { @unread.append(receive_lines(@client)) }
 
+// The line goes through `try_line`, so it uses airtime, and a refusal is read like any other reply.
 fn Player.send(edit self, line: Str) { expect try_line(@client, line) }
 
 fn Player.hears(edit self, lines: [Text]) {
@@ -106,7 +103,7 @@ fn Week.shows_menu(edit self, seat: Int, request: Str) {
 
 fn Week.run_out_of_time(edit self) {
   _ = tasks.sleep(turn_time)
-  shared_state.change(SharedHall, (hall, tx) => hall.call_time(edit tx, "lunch"))
+  keep_time("lunch")
   @all_hear(["Time's up."])
   for edit player in @players { player.is_late = false }
 }
