@@ -1,10 +1,9 @@
 import ./grown { Growth, grow }
-import ./menu { Dish, Flavor, Meal, Tastes }
+import ./menu { Dish, Meal }
+import ./rigged { cruncher, sweet_tooth }
 
 // Seat 1 likes sweet best and crunchy least, and for the others it's the reverse.
 fn side_for(a: Dish, b: Dish) -> Side {
-  cruncher = Tastes { worst_first: Flavor.all.reversed() }
-  sweet_tooth = Tastes { worst_first: copy Flavor.all[..] }
   choose_side(Game([cruncher, sweet_tooth, cruncher], [Meal { a, b }]), 1)
 }
 

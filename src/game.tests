@@ -1,11 +1,8 @@
-import ./menu { Flavor }
+import ./rigged { cruncher, sweet_tooth }
 
 // Seat 0 gets 9 points for the hero and 1 for the snails, and for the others it's the reverse.
 fn game_of(players: Size, days: Size = 3) -> Game {
-  tastes = List.filled_by(players, seat => Tastes {
-    worst_first: if seat == 0 { copy Flavor.all[..] } else { Flavor.all.reversed() },
-  })
-
+  tastes = List.filled_by(players, seat => if seat == 0 { sweet_tooth } else { cruncher })
   Game(tastes, List.filled(days, Meal { a: :hero, b: :snails }))
 }
 

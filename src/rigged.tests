@@ -1,12 +1,16 @@
 // Fixes the deal of the next game that's started, so that a test knows how its bots will play.
-import ./menu { Dish, Flavor, Meal }
+import ./menu { Dish, Flavor, Meal, Tastes }
 
 pub const meals: List<Meal> =
   List.filled_by(7, day => Meal { a: Dish.all[day], b: Dish.all[14 - day] })
 
-// Rankings, worst first, that favor the same side of every one of those meals.
-pub const likes_a: List<Flavor> = Flavor.all.reversed()
-pub const likes_b: List<Flavor> = likes_a.reversed()
+// One likes crunchy best and sweet least, and for the other it's the reverse.
+pub const cruncher: Tastes = Tastes { worst_first: Flavor.all.reversed() }
+pub const sweet_tooth: Tastes = Tastes { worst_first: cruncher.worst_first.reversed() }
+
+// Their rankings each favor the same side of every one of those meals.
+pub const likes_a: List<Flavor> = cruncher.worst_first
+pub const likes_b: List<Flavor> = sweet_tooth.worst_first
 
 // The players keep the order in which they sat down.
 pub fn deal(rankings: [List<Flavor>], week: [Meal] = meals) {

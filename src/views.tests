@@ -1,14 +1,13 @@
 import ./grown { Growth, grow }
-import ./menu { Flavor, Meal, Tastes }
+import ./menu { Meal }
 import ./referee { lines_of }
+import ./rigged { cruncher, sweet_tooth }
 import ./seats { PlayerCount }
 
 const players: List<Text> = ["ann", "bob", "cy"]
 
 // Ann has voted for the hero, and the others for the snails.
 fn voted(meals: Size) -> Game {
-  sweet_tooth = Tastes { worst_first: copy Flavor.all[..] }
-  cruncher = Tastes { worst_first: Flavor.all.reversed() }
   var game =
     Game([sweet_tooth, cruncher, cruncher], List.filled(meals, Meal { a: :hero, b: :snails }))
   for seat, side in [Side.a, :b, :b] { game.vote(seat, side) }
@@ -54,7 +53,7 @@ test "the bill scores every meal, and names all who share the win" {
 }
 
 fn game_for(count: PlayerCount) -> (Game, List<Text>) {
-  tastes = List.filled(count, Tastes { worst_first: copy Flavor.all[..] })
+  tastes = List.filled(count, sweet_tooth)
   (Game(tastes, [Meal { a: :hero, b: :snails }]), List.filled_by(count, seat => "p{seat}"))
 }
 
