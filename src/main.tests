@@ -16,12 +16,16 @@ fn send(connection: Str, line: Str) -> Text {
 
 fn receive(connection: Str) -> Text { write_bytes(connection, "", 200ms).bytes().utf8_lossy() }
 
-// Seats each player on a connection of the same name, and reads all that they've been sent.
-fn seat(names: [Str], table_name: Str = "lunch") {
-  for name in names {
-    expect send(name, "join {name} {table_name}").contains("{name} sits down.")
-  }
+// Seats a player on a connection of the same name, and returns their command to rejoin.
+fn sit_down(name: Str, table_name: Str = "lunch") -> Text {
+  reply = send(name, "join {name} {table_name}")
+  expect reply.contains("{name} sits down.")
+  rejoin_in(reply)
+}
 
+// Seats each player, and reads all that they've been sent.
+fn seat(names: [Str], table_name: Str = "lunch") {
+  for name in names { _ = sit_down(name, table_name) }
   for name in names { _ = receive(name) }
 }
 
@@ -128,19 +132,35 @@ test "a shutdown tells the players, and doesn't wait for them" with scenarios {
 
 const trio = ["ann", "bob", "cy"]
 
-fn start_game() {
-  seat(trio)
-  expect send("ann", "start").contains("== Monday, lunch 1 of 7 ==")
-  for name in trio { _ = receive(name) }
+// Each player's command to rejoin.
+data Rejoins { ann: Text, bob: Text, cy: Text }
+
+// Starts a game of the trio, and reads all that they've been sent. The deal is random, unless the
+// test has just rigged it.
+fn start_game(table_name: Str = "lunch") -> Rejoins {
+  rejoins = trio.map(name => sit_down(name, table_name))
+  opening = send("ann", "start")
+  expect opening.contains("== Monday, lunch 1 of 7 ==")
+  news = opening + trio.map(name => receive(name)).join("")
+  for rejoin in rejoins { expect not news.contains(token_of(rejoin)) }
+  Rejoins { ann: rejoins[0], bob: rejoins[1], cy: rejoins[2] }
+}
+
+// Returns the label of the player's oldest head.
+fn head_of(name: Str) -> Text {
+  board = send(name, "look")
+  ["h1", "h2", "h3"].first_where(head => board.contains("{head} {name}")) else panic("no head")
 }
 
 // Has ann lose the vote, and returns the label of her head.
 fn outvote_ann() -> Text {
+  head = head_of("ann")
   _ = send("bob", "vote a")
   _ = send("cy", "vote a")
   reply = send("ann", "vote b")
   expect reply.contains("(2 for a, 1 for b)") and reply.contains("Your move:")
-  ["h1", "h2", "h3"].first_where(head => reply.contains("{head} ann")) else panic("ann has no head")
+  expect reply.contains("{head} ann")
+  head
 }
 
 test "a game starts with three players, and then nobody can join" with scenarios {
@@ -160,7 +180,7 @@ test "a game starts with three players, and then nobody can join" with scenarios
 
 test "a week is played through to the bill, and the table can play again" with scenarios {
   with_server(() => {
-    start_game()
+    _ = start_game()
     head = outvote_ann()
     expect send("bob", "sprout {head}").contains("! It isn't your move.")
     expect send("ann", "sprout {head}").starts_with("ann splits {head} in two.\n\n== Tuesday")
@@ -178,7 +198,7 @@ test "a week is played through to the bill, and the table can play again" with s
 
 test "votes that arrive at once are all counted, once" with scenarios {
   with_server(() => {
-    start_game()
+    _ = start_game()
     replies =
       simulate(only: [], () => tasks.map(trio, name => send(name, "vote b") + receive(name)))
     for reply in replies {
@@ -191,7 +211,7 @@ test "a game doesn't wait for a player who has left" with scenarios {
   way = each("leave", "quit")
   with_server(() => {
     rigged.deal([likes_a, likes_b, likes_b])
-    start_game()
+    _ = start_game()
     _ = outvote_ann()
     _ = send("ann", way)
     close("ann")
@@ -205,7 +225,7 @@ test "a game doesn't wait for a player who has left" with scenarios {
 
 test "a table that everyone has left is free again" with scenarios {
   with_server(() => {
-    start_game()
+    _ = start_game()
     for name in trio { _ = send(name, "leave") }
     expect send("dee", "join dee").contains("At the table: dee.")
   })
@@ -213,7 +233,7 @@ test "a table that everyone has left is free again" with scenarios {
 
 test "a move can be tried in private, and changes nothing" with scenarios {
   with_server(() => {
-    start_game()
+    _ = start_game()
     eldest = trio.first_where(name => send(name, "look").contains("h1 {name}")) else panic("no h1")
     before = send(eldest, "look")
     reply = send(eldest, "try graft h1 h2")
@@ -226,7 +246,7 @@ test "a move can be tried in private, and changes nothing" with scenarios {
 
 test "each vote and each move has two minutes" with scenarios {
   with_server(() => {
-    start_game()
+    _ = start_game()
     _ = send("ann", "vote b")
     wait(115s)
     expect receive("ann") == ""
@@ -282,28 +302,16 @@ test "a turn time of under a second is refused" with scenarios {
 
 test "a game that nobody plays runs out, and then its clock stops" with scenarios {
   with_server(() => {
-    start_game()
+    _ = start_game()
     wait(20m)
     week = receive("ann")
     expect week.count("Time's up.") == 7 and week.ends_with("Type start when everyone's here.\n")
   })
 }
 
-// Seats a player, and returns the command that takes their seat back.
-fn seat_with_token(name: Str) -> Text { rejoin_in(send(name, "join {name}")) }
-
-// Starts a game, and returns the command that takes ann's seat back.
-fn start_game_with_token() -> Text {
-  seat(["bob", "cy"])
-  rejoin = seat_with_token("ann")
-  expect not send("bob", "start").contains(token_of(rejoin))
-  for name in trio { _ = receive(name) }
-  rejoin
-}
-
 test "a player who was cut off gets their seat back, with their tastes and vote" with scenarios {
   with_server(() => {
-    rejoin = start_game_with_token()
+    rejoin = start_game().ann
     _ = send("ann", "vote b")
     before = send("ann", "look")
     close("ann")
@@ -313,7 +321,7 @@ test "a player who was cut off gets their seat back, with their tastes and vote"
 
 test "a token takes the seat from a connection that still looks open" with scenarios {
   with_server(() => {
-    _ = send("phone", start_game_with_token())
+    _ = send("phone", start_game().ann)
     reply = write_bytes("ann", "", 1s)
     expect reply.bytes() == "! You've rejoined from another connection.\n" and reply.is_closed()
     expect receive("bob") == "ann is back.\n"
@@ -323,7 +331,7 @@ test "a token takes the seat from a connection that still looks open" with scena
 
 test "of connections that rejoin at once, one keeps the seat" with scenarios {
   with_server(() => {
-    rejoin = start_game_with_token()
+    rejoin = start_game().ann
     replies = simulate(only: [], () => tasks.map_index(3, i => send("phone{i}", rejoin)))
     expect replies.count(reply => reply.contains("from another connection")) == 2
     expect receive("bob") == "ann is back.\n".repeat(3)
@@ -333,7 +341,7 @@ test "of connections that rejoin at once, one keeps the seat" with scenarios {
 test "a wrong token gets no seat, and ends the connection" with scenarios {
   table_name = each("lunch", "nowhere")
   with_server(() => {
-    start_game()
+    _ = start_game()
     close("ann")
     reply = write_bytes("thief", "rejoin {table_name} {"0".repeat(32)}\n", 1s)
     expect reply.bytes().ends_with("is kept for that token.\n") and reply.is_closed()
@@ -345,7 +353,7 @@ test "every digit of a token is new each time, and only its owner is told it" wi
     seat(["bob"])
     var tokens = List<Text>()
     for _ in 0..12 {
-      token = token_of(seat_with_token("ann"))
+      token = token_of(sit_down("ann"))
       expect token.size == 32 and not (send("bob", "look") + send("ann", "leave")).contains(token)
       tokens.push(token)
     }
@@ -357,7 +365,7 @@ test "every digit of a token is new each time, and only its owner is told it" wi
 test "a token that's nearly right, or is another table's, gets no seat" with scenarios {
   with_server(() => {
     seat(["dee"], "cave")
-    rejoin = start_game_with_token()
+    rejoin = start_game().ann
     most = rejoin.first_bytes(rejoin.size - 1)
     guesses: List<Text> = [most, "{most}x", "{rejoin}0", rejoin.replace("lunch", "cave")]
     for guess in guesses + ["rejoin lunch ann"] {
@@ -372,14 +380,14 @@ test "a token that's nearly right, or is another table's, gets no seat" with sce
 
 test "a player can't take a second seat, even with its token" with scenarios {
   with_server(() => {
-    expect send("bob", start_game_with_token()) == "! You're already at a table.\n"
+    expect send("bob", start_game().ann) == "! You're already at a table.\n"
     expect receive("ann") == ""
   })
 }
 
 test "a token is no good once its table has closed" with scenarios {
   with_server(() => {
-    rejoin = start_game_with_token()
+    rejoin = start_game().ann
     for name in trio { _ = send(name, "leave") }
     expect send("ann", rejoin).ends_with("is kept for that token.\n")
   })
@@ -419,7 +427,7 @@ fn speeches(count: Size, size: Size = 1000) -> Text { "say {"x".repeat(size)}\n"
 
 test "a player can't flood a rival off the table by rejoining for new bursts" with scenarios {
   with_server(() => {
-    rejoin = start_game_with_token()
+    rejoin = start_game().ann
     _ = tasks.map_index(6, i => {
       wait(50ms * i)
       send_and_listen("phone{i}", "{rejoin}\n{speeches(29)}", 200ms)
@@ -472,7 +480,7 @@ test "whatever rivals do, a player is sent at most 32 KB at once, and then 64 KB
   ticks: u8,
 ) with scenarios {
   with_server(() => {
-    rejoins = List.filled_by(last_rival + 1, rival => seat_with_token("rival{rival}"))
+    rejoins = List.filled_by(last_rival + 1, rival => sit_down("rival{rival}"))
     seat(["ann"])
     if is_playing { _ = send("ann", "start") }
 
@@ -488,7 +496,7 @@ test "whatever rivals do, a player is sent at most 32 KB at once, and then 64 KB
 
 test "a connection that has lost its seat can't take it back as it closes" with scenarios {
   with_server(() => {
-    rejoin = start_game_with_token()
+    rejoin = start_game().ann
     _ = send_and_listen("ann", "{rejoin}\n".repeat(40), 50ms)  // The last of these are slowed.
     _ = send("phone", rejoin)
     expect receive("bob") == "ann is back.\n"
@@ -500,15 +508,9 @@ fn with_ten_second_turns(scenario: fn()) {
   scenarios.run(main, settings: ["--listen", "127.0.0.1:8090", "--turn-time", "10s"], scenario)
 }
 
-// Returns the label of the player's oldest head.
-fn head_of(name: Str) -> Text {
-  board = send(name, "look")
-  ["h1", "h2", "h3"].first_where(head => board.contains("{head} {name}")) else panic("no head")
-}
-
 test "a player who runs out of time gets a move if their heads lose" with scenarios {
   with_ten_second_turns(() => {
-    start_game()
+    _ = start_game()
     head = head_of("cy")
     for name in ["ann", "bob"] { _ = send(name, "vote b") }
     wait(11s)
@@ -520,7 +522,7 @@ test "a player who runs out of time gets a move if their heads lose" with scenar
 
 test "a player who runs out of time gets no move if their heads win" with scenarios {
   with_ten_second_turns(() => {
-    start_game()
+    _ = start_game()
     for name in ["ann", "bob"] { _ = send(name, "vote a") }
     wait(11s)
     count = receive("cy")
@@ -532,7 +534,7 @@ test "the table doesn't say that it's waiting for a player who has left" with sc
   way = each("leave", "quit")
   with_ten_second_turns(() => {
     rigged.deal([likes_b, likes_a, likes_b])
-    start_game()
+    _ = start_game()
     _ = send("bob", way)
     _ = send("cy", "vote b")
     expect receive("ann")
@@ -548,7 +550,7 @@ test "the table doesn't say that it's waiting for a player who has left" with sc
 
 test "a vote that comes just after the count says that it's for the next day" with scenarios {
   with_ten_second_turns(() => {
-    start_game()
+    _ = start_game()
     for name in ["ann", "bob"] { _ = send(name, "vote a") }
     dishes = send("cy", "vote a").cut_text("Tuesday's menu:\n").1 else panic("Tuesday didn't begin")
     titles = dishes.lines()[..2].map(row => row["  a  ".size..].cut_text("  ").0)
@@ -559,17 +561,9 @@ test "a vote that comes just after the count says that it's for the next day" wi
   })
 }
 
-// Starts a game, and returns the commands that take the seats of ann, bob and cy back.
-fn start_game_with_tokens() -> List<Text> {
-  rejoins = trio.map(name => seat_with_token(name))
-  _ = send("ann", "start")
-  for name in trio { _ = receive(name) }
-  rejoins
-}
-
 test "a game waits for the vote and the move of a player who's cut off" with scenarios {
   with_ten_second_turns(() => {
-    rejoin = start_game_with_tokens()[2]
+    rejoin = start_game().cy
     head = head_of("cy")
     for name in ["ann", "bob"] { _ = send(name, "vote a") }
     _ = receive("ann")
@@ -592,7 +586,7 @@ test "a game waits for the vote and the move of a player who's cut off" with sce
 test "a player who's been cut off for a turn time leaves, and may still rejoin" with scenarios {
   with_ten_second_turns(() => {
     rigged.deal([likes_a, likes_a, likes_b])
-    rejoin = start_game_with_tokens()[2]
+    rejoin = start_game().cy
     for name in ["ann", "bob"] { _ = send(name, "vote b") }
     wait(5s)  // The reads so far took most of a second.
     close("cy")
@@ -616,7 +610,7 @@ test "a player who's been cut off for a turn time leaves, and may still rejoin" 
 
 test "a game outlasts a cut of all its players" with scenarios {
   with_ten_second_turns(() => {
-    rejoin = start_game_with_tokens()[0]
+    rejoin = start_game().ann
     _ = send("ann", "vote b")
     before = send("ann", "look")
     expect before.contains("Monday's menu:") and before.contains("You've voted b.")
@@ -628,7 +622,7 @@ test "a game outlasts a cut of all its players" with scenarios {
 
 test "a table closes if none of its players comes back" with scenarios {
   with_ten_second_turns(() => {
-    rejoin = start_game_with_tokens()[0]
+    rejoin = start_game().ann
     _ = send("ann", "vote b")
     for name in trio { close(name) }
     wait(15s)
@@ -639,7 +633,7 @@ test "a table closes if none of its players comes back" with scenarios {
 
 test "a player whom the server hangs up on is cut off too" with scenarios {
   with_server(() => {
-    rejoin = start_game_with_token()
+    rejoin = start_game().ann
     expect write_bytes("ann", "say {"x".repeat(1021)}\n", 1s).is_closed()
     close("ann")
     expect receive("bob") == "ann is cut off.\n"
@@ -649,7 +643,7 @@ test "a player whom the server hangs up on is cut off too" with scenarios {
 
 test "a drop, a rejoin and the others' votes all at once cost nobody a vote" with scenarios {
   with_ten_second_turns(() => {
-    rejoin = start_game_with_token()
+    rejoin = start_game().ann
     _ = simulate(
       only: [],
       () => tasks.all(
@@ -666,15 +660,10 @@ test "a drop, a rejoin and the others' votes all at once cost nobody a vote" wit
   })
 }
 
-// Starts a game in which only bob likes dish b, and returns the command that takes his seat back.
-fn start_game_against_bob() -> Text {
-  rigged.deal([likes_a, likes_b, likes_a])
-  start_game_with_tokens()[1]
-}
-
 test "a bot votes and moves for a player who has left, by their tastes" with scenarios {
   with_server(() => {
-    _ = start_game_against_bob()
+    rigged.deal([likes_a, likes_b, likes_a])
+    _ = start_game()
     for news in [send("bob", "leave"), receive("ann"), receive("cy")] {
       expect news == "bob leaves.\nA bot plays for bob.\n"
     }
@@ -688,7 +677,8 @@ test "a bot votes and moves for a player who has left, by their tastes" with sce
 
 test "a bot doesn't change the vote of a player who has left" with scenarios {
   with_server(() => {
-    _ = start_game_against_bob()
+    rigged.deal([likes_a, likes_b, likes_a])
+    _ = start_game()
     for line in ["vote a", "leave"] { _ = send("bob", line) }
     _ = send("ann", "vote a")
     count = send("cy", "vote a")
@@ -699,7 +689,8 @@ test "a bot doesn't change the vote of a player who has left" with scenarios {
 test "a player who left and is back votes for themselves in a vote that's still open"
     with scenarios {
   with_server(() => {
-    rejoin = start_game_against_bob()
+    rigged.deal([likes_a, likes_b, likes_a])
+    rejoin = start_game().bob
     _ = send("bob", "leave")
     _ = send("ann", "vote a")
     expect send("bob", rejoin).ends_with("Type vote a or vote b.\n")
@@ -710,7 +701,7 @@ test "a player who left and is back votes for themselves in a vote that's still 
 
 test "no bot plays for the last person to leave" with scenarios {
   with_server(() => {
-    start_game()
+    _ = start_game()
     for name in ["ann", "bob"] { _ = send(name, "leave") }
     expect send("cy", "leave").ends_with("A bot plays for bob.\ncy leaves.\n")
   })
@@ -780,7 +771,7 @@ test "of bots and a person who ask for the seventh seat at once, one gets it" wi
 test "bots don't keep a table open before a game" with scenarios {
   way = each("leave", "quit", "hang up")
   with_server(() => {
-    rejoin = seat_with_token("ann")
+    rejoin = sit_down("ann")
     seat_bots(six_bots)
     if way != "hang up" { _ = send("ann", way) }
     close("ann")
@@ -792,7 +783,7 @@ test "bots don't keep a table open before a game" with scenarios {
 test "six bots play a week and stay for another, but not once their person has left"
     with scenarios {
   with_server(() => {
-    rejoin = seat_with_token("ann")
+    rejoin = sit_down("ann")
     seat_bots(six_bots)
     var week = send("ann", "start")
     for _ in 0..7 {
@@ -884,7 +875,8 @@ const for_pomegranates =
 
 test "a player's votes are listed a day at a time, for the asker alone" with scenarios {
   with_server(() => {
-    _ = start_game_against_bob()
+    rigged.deal_alike(3)
+    _ = start_game()
     expect send("ann", "votes bob") == "No votes to show for bob.\n"
     for name in trio { expect receive(name) == "" }
 
@@ -900,7 +892,8 @@ test "a player's votes are listed a day at a time, for the asker alone" with sce
 
 test "a player's latest choice is listed, even while their move is due" with scenarios {
   with_server(() => {
-    _ = start_game_against_bob()
+    rigged.deal_alike(3)
+    _ = start_game()
     for line in ["vote a", "vote b"] { _ = send("bob", line) }
     for name in ["ann", "cy"] { _ = send(name, "vote a") }
     for name in trio { _ = receive(name) }
@@ -912,7 +905,8 @@ test "a player's latest choice is listed, even while their move is due" with sce
 
 test "a vote that's still open is only listed for its voter" with scenarios {
   with_server(() => {
-    _ = start_game_against_bob()
+    rigged.deal_alike(3)
+    _ = start_game()
     _ = send("bob", "vote b")
     _ = receive("ann")
     expect send("ann", "votes bob") == "No votes to show for bob.\n"
@@ -941,7 +935,7 @@ test "a player whose time ran out has no vote listed, and asking buys no time" w
 test "a bot's vote is listed like anyone's, in its own seat or standing in" with scenarios {
   with_server(() => {
     seat(["ann"])
-    rejoin = seat_with_token("bob")
+    rejoin = sit_down("bob")
     seat_bots(["rex"])
     rigged.deal([likes_a, likes_b, likes_b])
     _ = send("ann", "start")
@@ -975,7 +969,7 @@ test "votes needs one name, a seat, a game and a player at that table, in that o
 
 test "each game starts with no votes to show" with scenarios {
   with_server(() => {
-    start_game()
+    _ = start_game()
     for _ in 0..7 {
       for name in trio { _ = send(name, "vote b") }
     }
@@ -990,7 +984,8 @@ test "each game starts with no votes to show" with scenarios {
 test "a player who asks as the last votes arrive only reads one after the count" with scenarios {
   lines = [("bob", "vote b"), ("ann", "votes bob"), ("cy", "vote a")]
   with_server(() => {
-    _ = start_game_against_bob()
+    rigged.deal_alike(3)
+    _ = start_game()
     _ = send("ann", "vote a")
     replies =
       simulate(only: [], () => tasks.map(lines, ((name, line)) => send(name, line) + receive(name)))
@@ -1011,7 +1006,8 @@ fn send_and_close(connection: Str, lines: Str, delay: Duration = 0s) {
 test "a vote and a quit that wait behind slowed talk outlast a close" with scenarios {
   (count, size, delay) = each((6, 1000, 0s), (60, 2, 1s))
   with_ten_second_turns(() => {
-    _ = start_game_against_bob()
+    rigged.deal_alike(3)
+    _ = start_game()
     _ = send("bob", "vote b")
     _ = send("cy", "vote a")
     _ = receive("bob")
@@ -1030,8 +1026,8 @@ test "a vote and a quit that wait behind slowed talk outlast a close" with scena
 
 test "a player is only cut off after their last whole line" with scenarios {
   with_ten_second_turns(() => {
-    rigged.deal([likes_a, likes_a, likes_a])
-    rejoin = start_game_with_tokens()[0]
+    rigged.deal_alike(3)
+    rejoin = start_game().ann
     send_and_close("ann", "{speeches(6)}vote b\nvote a")
     wait(2s)
     talk = "<ann> {"x".repeat(1000)}\n".repeat(6)
@@ -1061,18 +1057,6 @@ fn Burst.lines(self) -> Text {
   }
 }
 
-// Starts a game in which bob and cy have voted b, and returns the command that takes ann's seat.
-// Each connection is named after the table and the player.
-fn start_game_awaiting_ann(table_name: Str) -> Text {
-  offers = trio.map(name => send("{table_name} {name}", "join {name} {table_name}"))
-  rigged.deal([likes_a, likes_b, likes_b])
-  for (name, line) in [("ann", "start"), ("bob", "vote b"), ("cy", "vote b")] {
-    _ = send("{table_name} {name}", line)
-  }
-
-  rejoin_in(offers[0])
-}
-
 test "whenever a player closes, the table reads what it would have if they'd waited for the replies" (
   backlog: Backlog,
   delay: u8,
@@ -1082,12 +1066,10 @@ test "whenever a player closes, the table reads what it would have if they'd wai
   lines = backlog.map(burst => burst.lines()).join("")
   with_server(() => {
     news = ["patient", "hasty"].map(table_name => {
-      rejoin = start_game_awaiting_ann(table_name)
-      (connection, opening) = if is_rejoining {
-        ("{table_name} phone", "{rejoin}\n")
-      } else {
-        ("{table_name} ann", "")
-      }
+      rigged.deal([likes_a, likes_b, likes_b])
+      rejoin = start_game(table_name).ann
+      for name in ["bob", "cy"] { _ = send(name, "vote b") }
+      (connection, opening) = if is_rejoining { ("phone", "{rejoin}\n") } else { ("ann", "") }
 
       if table_name == "patient" {
         _ = send_and_listen(connection, opening + lines, 30s)
@@ -1098,7 +1080,11 @@ test "whenever a player closes, the table reads what it would have if they'd wai
         wait(30s)
       }
 
-      send_and_listen("{table_name} bob", "", 1s)
+      heard = send_and_listen("bob", "", 1s)
+
+      // The next table's players need new connections of the same names.
+      for name in trio.filter(name => name != connection) { close(name) }
+      heard
     })
 
     expect news[1] == news[0]
@@ -1107,7 +1093,7 @@ test "whenever a player closes, the table reads what it would have if they'd wai
 
 test "a closed connection's lines keep the usual pace, until a rejoin drops them" with scenarios {
   with_server(() => {
-    rejoin = start_game_with_token()
+    rejoin = start_game().ann
     since = checkpoint()
     send_and_close("ann", "{speeches(80, 2)}vote b\n")
     heard = send_and_listen("bob", "", 2s).count("<ann> xx\n")
@@ -1123,7 +1109,7 @@ test "a closed connection's lines keep the usual pace, until a rejoin drops them
 test "64 KB of lines outlast a close, even if they arrive while an earlier line is being slowed"
     with scenarios {
   with_server(() => {
-    start_game()
+    _ = start_game()
     _ = send_and_listen("ann", speeches(8), 0s)
     send_and_close("ann", "{speeches(56)}vote b\n")
     news = send_and_listen("bob", "", 10s)
@@ -1193,7 +1179,8 @@ test "a vote that just misses a count doesn't decide the next lunch" with scenar
 
 test "only the player whose time ran out is too late, and nobody else hears of it" with scenarios {
   with_ten_second_turns(() => {
-    _ = start_game_against_bob()
+    rigged.deal_alike(3)
+    _ = start_game()
     for name in ["ann", "bob"] { _ = send(name, "vote a") }
     _ = await_time_up("cy")
     replies = simulate(only: [], () => tasks.map(["ann", "cy"], name => send(name, "vote b")))
@@ -1204,7 +1191,7 @@ test "only the player whose time ran out is too late, and nobody else hears of i
 
 test "a player who has moved since their time ran out isn't too late" with scenarios {
   with_ten_second_turns(() => {
-    start_game()
+    _ = start_game()
     for name in ["ann", "bob"] { _ = send(name, "vote b") }
     _ = await_time_up("cy")
     expect send("cy", "vote a") == "! There's no vote just now.\n"
@@ -1217,7 +1204,7 @@ test "a late vote names the day that was missed and the one that's open, however
     with scenarios {
   with_ten_second_turns(() => {
     rigged.deal([likes_a, likes_a, likes_a])
-    rejoin = start_game_with_tokens()[2]
+    rejoin = start_game().cy
     for name in ["ann", "bob"] { _ = send(name, "vote a") }
     _ = await_time_up("cy")
     _ = send("cy", "leave")
@@ -1229,7 +1216,7 @@ test "a late vote names the day that was missed and the one that's open, however
 
 test "a vote that just misses Sunday's count isn't taken for the next game" with scenarios {
   with_ten_second_turns(() => {
-    start_game()
+    _ = start_game()
     for _ in 0..6 {
       for name in trio { _ = send(name, "vote a") }
     }
@@ -1257,7 +1244,7 @@ test "the clock's pass isn't a move that a player has made" with scenarios {
 
 // Has everyone vote a until Sunday, when only cy has voted. Returns cy's command to rejoin.
 fn play_until_sunday() -> Text {
-  rejoin = start_game_with_tokens()[2]
+  rejoin = start_game().cy
   for _ in 0..6 {
     for name in trio { _ = send(name, "vote a") }
   }
@@ -1323,7 +1310,7 @@ test "a player who rejoins reads every lunch so far, and nobody else does" with 
   with_ten_second_turns(() => {
     tastes: List<menu.Flavor> = [:slimy, :sour, :crunchy, :smoky, :spicy, :sweet]
     rigged.deal([likes_a, likes_a, tastes], rigged.meals[5..] + rigged.meals[..5])
-    rejoin = start_game_with_tokens()[2]
+    rejoin = start_game().cy
     for name in ["ann", "bob", "cy", "cy"] { _ = send(name, "vote a") }
     close("cy")
     for name in ["ann", "bob"] { _ = send(name, "vote a") }

@@ -20,6 +20,9 @@ pub fn deal(rankings: [List<Flavor>], week: [Meal] = meals) {
   shuffle_to(dishes.map(dish => Int(dish)))
 }
 
+// For a test that has to know the seats or the menu, and doesn't mind about tastes.
+pub fn deal_alike(players: Size) { deal(List.filled(players, likes_a)) }
+
 // Finds a shuffle's draws by undoing its swaps.
 fn shuffle_to(take order: List<Int>) {
   var draws = List<Size>()
