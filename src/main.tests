@@ -2,32 +2,22 @@
 import tasks
 import server/scenarios { checkpoint, close, send_sigterm, wait, write_bytes, write_bytes_until }
 import ./menu
-import ./replies { game_over_text, rejoin_in, token_of }
+import ./replies { game_over_text, token_of }
 import ./rigged { likes_a, likes_b }
+import ./scenes/helpers {
+  head_of, outvote_ann, receive, seat, seat_bots, send, send_and_listen, sit_down, six_bots,
+  speeches, start_game, trio,
+}
 
-fn with_server(scenario: fn()) {
+pub fn with_server(scenario: fn()) {
   scenarios.run(main, settings: ["--listen", "127.0.0.1:8090"], scenario)
 }
 
-// Sends a line on the named connection, which stays open, and returns what arrives.
-fn send(connection: Str, line: Str) -> Text {
-  write_bytes(connection, "{line}\n", 1s).bytes().utf8_lossy()
+pub fn with_turn_time(time: Str, scenario: fn()) {
+  scenarios.run(main, settings: ["--listen", "127.0.0.1:8090", "--turn-time", time], scenario)
 }
 
-fn receive(connection: Str) -> Text { write_bytes(connection, "", 200ms).bytes().utf8_lossy() }
-
-// Seats a player on a connection of the same name, and returns their command to rejoin.
-fn sit_down(name: Str, table_name: Str = "lunch") -> Text {
-  reply = send(name, "join {name} {table_name}")
-  expect reply.contains("{name} sits down.")
-  rejoin_in(reply)
-}
-
-// Seats each player, and reads all that they've been sent.
-fn seat(names: [Str], table_name: Str = "lunch") {
-  for name in names { _ = sit_down(name, table_name) }
-  for name in names { _ = receive(name) }
-}
+pub fn with_ten_second_turns(scenario: fn()) { with_turn_time("10s", scenario) }
 
 test "players hear their own table and no other" with scenarios {
   with_server(() => {
@@ -130,39 +120,6 @@ test "a shutdown tells the players, and doesn't wait for them" with scenarios {
   })
 }
 
-const trio = ["ann", "bob", "cy"]
-
-// Each player's command to rejoin.
-data Rejoins { ann: Text, bob: Text, cy: Text }
-
-// Starts a game of the trio, and reads all that they've been sent. The deal is random, unless the
-// test has just rigged it.
-fn start_game(table_name: Str = "lunch") -> Rejoins {
-  rejoins = trio.map(name => sit_down(name, table_name))
-  opening = send("ann", "start")
-  expect opening.contains("== Monday, lunch 1 of 7 ==")
-  news = opening + trio.map(name => receive(name)).join("")
-  for rejoin in rejoins { expect not news.contains(token_of(rejoin)) }
-  Rejoins { ann: rejoins[0], bob: rejoins[1], cy: rejoins[2] }
-}
-
-// Returns the label of the player's oldest head.
-fn head_of(name: Str) -> Text {
-  board = send(name, "look")
-  ["h1", "h2", "h3"].first_where(head => board.contains("{head} {name}")) else panic("no head")
-}
-
-// Has ann lose the vote, and returns the label of her head.
-fn outvote_ann() -> Text {
-  head = head_of("ann")
-  _ = send("bob", "vote a")
-  _ = send("cy", "vote a")
-  reply = send("ann", "vote b")
-  expect reply.contains("(2 for a, 1 for b)") and reply.contains("Your move:")
-  expect reply.contains("{head} ann")
-  head
-}
-
 test "a game starts with three players, and then nobody can join" with scenarios {
   with_server(() => {
     seat(["ann", "bob"])
@@ -263,7 +220,7 @@ test "each vote and each move has two minutes" with scenarios {
 
 test "--turn-time sets the time for each vote and each move" with scenarios {
   (flag, limit) = each(("10s", 10s), ("180s", 180s))
-  scenarios.run(main, settings: ["--listen", "127.0.0.1:8090", "--turn-time", flag], () => {
+  with_turn_time(flag, () => {
     seat(trio)
     expect send("ann", "start").contains("You have {flag} for each vote or move.")
 
@@ -418,13 +375,6 @@ test "a player who stops reading is dropped, and delays nobody" with scenarios {
   })
 }
 
-// Reads without a pause until `time` is up, or the connection is closed.
-fn send_and_listen(connection: Str, lines: Str, time: Duration) -> Text {
-  write_bytes_until(connection, lines, time, _ => false).bytes().utf8_lossy()
-}
-
-fn speeches(count: Size, size: Size = 1000) -> Text { "say {"x".repeat(size)}\n".repeat(count) }
-
 test "a player can't flood a rival off the table by rejoining for new bursts" with scenarios {
   with_server(() => {
     rejoin = start_game().ann
@@ -502,10 +452,6 @@ test "a connection that has lost its seat can't take it back as it closes" with 
     expect receive("bob") == "ann is back.\n"
     expect send("phone", "vote a").starts_with("ann has voted.")
   })
-}
-
-fn with_ten_second_turns(scenario: fn()) {
-  scenarios.run(main, settings: ["--listen", "127.0.0.1:8090", "--turn-time", "10s"], scenario)
 }
 
 test "a player who runs out of time gets a move if their heads lose" with scenarios {
@@ -718,14 +664,6 @@ test "a bot sits down with no token, and anyone at its table may dismiss it" wit
     expect send("bob", "dismiss rex") == "rex leaves.\n" and receive("ann") == "rex leaves.\n"
     expect send("ann", "look") == "At the table: ann, bob.\n"
   })
-}
-
-const six_bots = ["rex", "tib", "una", "vic", "wes", "yul"]
-
-fn seat_bots(names: [Str]) {
-  for name in names {
-    expect send("ann", "bot {name}").contains("{name} sits down.")
-  }
 }
 
 test "bots are refused as people are, and only a bot can be dismissed" with scenarios {
@@ -1231,7 +1169,7 @@ test "a vote that just misses Sunday's count isn't taken for the next game" with
 }
 
 test "the clock's pass isn't a move that a player has made" with scenarios {
-  scenarios.run(main, settings: ["--listen", "127.0.0.1:8090", "--turn-time", "1s"], () => {
+  with_turn_time("1s", () => {
     seat(["ann"])
     seat_bots(["rex", "tib"])
     rigged.deal([likes_a, likes_b, likes_b])
