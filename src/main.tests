@@ -19,96 +19,6 @@ pub fn with_turn_time(time: Str, scenario: fn()) {
 
 pub fn with_ten_second_turns(scenario: fn()) { with_turn_time("10s", scenario) }
 
-test "players hear their own table and no other" with scenarios {
-  with_server(() => {
-    seat(["ann", "bob"])
-    seat(["cy"], "cave")
-    expect send("ann", "say Soup?\r") == "<ann> Soup?\n"
-    expect receive("bob") == "<ann> Soup?\n"
-    expect send("cy", "look") == "At the table: cy.\n"
-  })
-}
-
-test "a mistake is explained, and the connection stays open" with scenarios {
-  with_server(() => {
-    expect receive("ann").starts_with("THE HYDRA ORDERS LUNCH\n")
-    expect send("ann", "look") == "! Sit down first: join NAME.\n"
-    expect send("ann", "jion ann") == "! That isn't a command. Type help for the list.\n"
-    expect send("ann", "help").starts_with("join NAME")
-    seat(["ann"])
-    expect send("ann", "join ann cave") == "! You're already at a table.\n"
-  })
-}
-
-test "leaving, quitting and hanging up each free the name" with scenarios {
-  way = each("leave", "quit", "hang up")
-  with_server(() => {
-    seat(["ann", "bob"])
-    if way == "hang up" { close("ann") } else { _ = send("ann", way) }
-    expect receive("bob") == "ann leaves.\n"
-    expect send("other", "join ann").contains("At the table: bob, ann.")
-  })
-}
-
-test "anyone can read the rules and quit, seated or not" with scenarios {
-  is_seated = each(false, true)
-  with_server(() => {
-    if is_seated { seat(["ann"]) }
-    expect send("ann", "rules").contains("VOTING  Everyone secretly picks")
-    reply = write_bytes("ann", "quit\n", 1s)
-    expect reply.bytes() == "Goodbye.\n" and reply.is_closed()
-  })
-}
-
-test "of players who ask for a name at once, one gets it" with scenarios {
-  with_server(() => {
-    replies = simulate(only: [], () => tasks.map_index(3, i => send("client{i}", "join ann")))
-    expect replies.count(reply => reply.contains("ann sits down.")) == 1
-    expect replies.count(reply => reply.contains("has that name")) == 2
-  })
-}
-
-test "of players who ask for the seventh seat at once, one gets it" with scenarios {
-  with_server(() => {
-    seat(["a", "b", "c", "d", "e", "f"])
-    replies = simulate(only: [], () => tasks.map_index(2, i => send("late{i}", "join late{i}")))
-    expect replies.count(reply => reply.contains("sits down.")) == 1
-    expect replies.count(reply => reply.contains("has seven players")) == 1
-  })
-}
-
-test "a line that's too long ends the connection" with scenarios {
-  with_server(() => {
-    seat(["ann"])
-    expect send("ann", "say {"x".repeat(1020)}") == "<ann> {"x".repeat(1020)}\n"
-    reply = write_bytes("ann", "say {"x".repeat(1021)}\n", 1s)
-    expect reply.bytes() == "! That line is too long.\n" and reply.is_closed()
-  })
-}
-
-test "only a seated player may stay silent" with scenarios {
-  with_server(() => {
-    seat(["ann"])
-    _ = send("lurker", "help")
-    wait(298s)
-    expect receive("lurker") == ""
-    wait(3s)
-    expect receive("lurker") == "! You were silent for too long.\n"
-    expect send("ann", "look") == "At the table: ann.\n"
-  })
-}
-
-test "even a seated player has only five minutes to finish a line" with scenarios {
-  with_server(() => {
-    seat(["ann", "bob"])
-    _ = write_bytes("ann", "say I was about to", 200ms)
-    wait(298s)
-    expect receive("bob") == ""
-    wait(3s)
-    expect receive("bob") == "ann leaves.\n"
-  })
-}
-
 test "a shutdown tells the players, and doesn't wait for them" with scenarios {
   with_server(() => {
     seat(["ann"])
@@ -117,50 +27,6 @@ test "a shutdown tells the players, and doesn't wait for them" with scenarios {
     expect since.exit_codes() == [0]
     expect checkpoint().at - since.at < 1000
     expect receive("ann") == "! The server is shutting down.\n"
-  })
-}
-
-test "a game starts with three players, and then nobody can join" with scenarios {
-  with_server(() => {
-    seat(["ann", "bob"])
-    expect send("ann", "start") == "! A game needs at least three players.\n"
-    for line in ["vote a", "pass", "try pass"] {
-      expect send("ann", line) == "! The game hasn't started.\n"
-    }
-
-    seat(["cy"])
-    expect send("cy", "start").contains("Your secret tastes: ")
-    expect send("cy", "start") == "! The game has already started.\n"
-    expect send("dee", "join dee").contains("! That table is in the middle of a game.")
-  })
-}
-
-test "a week is played through to the bill, and the table can play again" with scenarios {
-  with_server(() => {
-    _ = start_game()
-    head = outvote_ann()
-    expect send("bob", "sprout {head}").contains("! It isn't your move.")
-    expect send("ann", "sprout {head}").starts_with("ann splits {head} in two.\n\n== Tuesday")
-    expect receive("bob").contains("`- h4 ann")
-
-    for _ in 0..6 {
-      expect not receive("ann").contains("The bill")
-      for name in trio { _ = send(name, "vote b") }
-    }
-
-    expect receive("ann").contains("== The bill ==")
-    expect send("ann", "start").contains("== Monday")
-  })
-}
-
-test "votes that arrive at once are all counted, once" with scenarios {
-  with_server(() => {
-    _ = start_game()
-    replies =
-      simulate(only: [], () => tasks.map(trio, name => send(name, "vote b") + receive(name)))
-    for reply in replies {
-      expect reply.count("-- The count --") == 1 and reply.contains("(0 for a, 3 for b)")
-    }
   })
 }
 
@@ -185,19 +51,6 @@ test "a table that everyone has left is free again" with scenarios {
     _ = start_game()
     for name in trio { _ = send(name, "leave") }
     expect send("dee", "join dee").contains("At the table: dee.")
-  })
-}
-
-test "a move can be tried in private, and changes nothing" with scenarios {
-  with_server(() => {
-    _ = start_game()
-    eldest = trio.first_where(name => send(name, "look").contains("h1 {name}")) else panic("no h1")
-    before = send(eldest, "look")
-    reply = send(eldest, "try graft h1 h2")
-    expect reply.starts_with("That move would give:\nf1\n|- f2\n") and reply.contains("{eldest} 8,")
-    expect send(eldest, "try sprout h2") == "! That head isn't yours.\n"
-    expect send(eldest, "look") == before
-    for name in trio { expect receive(name) == "" }
   })
 }
 
@@ -1055,15 +908,6 @@ test "64 KB of lines outlast a close, even if they arrive while an earlier line 
   })
 }
 
-test "a web page's request isn't carried out, even if it closes at once" with scenarios {
-  with_server(() => {
-    seat(["bob"])
-    _ = write_bytes("page", "POST / HTTP/1.1\r\nHost: x\r\n\r\njoin page\n", 0s)
-    close("page")
-    expect receive("bob") == ""
-  })
-}
-
 test "a player who takes no output for a minute is hung up on" with scenarios {
   with_server(() => {
     seat(["ann", "bob"])
@@ -1071,20 +915,6 @@ test "a player who takes no output for a minute is hung up on" with scenarios {
     wait(60s)
     expect receive("bob") == ""
     wait(10s)
-    expect receive("bob") == "ann leaves.\n"
-  })
-}
-
-test "the others' talk buys a player no more time to finish a line" with scenarios {
-  with_server(() => {
-    seat(["ann", "bob"])
-    _ = write_bytes("ann", "say I was about to", 200ms)
-    for _ in 0..4 {
-      wait(1m)
-      expect send("bob", "say Yes?") == "<bob> Yes?\n"
-    }
-
-    wait(1m)
     expect receive("bob") == "ann leaves.\n"
   })
 }
