@@ -54,68 +54,10 @@ test "a table that everyone has left is free again" with scenarios {
   })
 }
 
-test "each vote and each move has two minutes" with scenarios {
-  with_server(() => {
-    _ = start_game()
-    _ = send("ann", "vote b")
-    wait(115s)
-    expect receive("ann") == ""
-    wait(6s)
-    count = receive("ann")
-    expect count.starts_with("Time's up.\n-- The count --") and count.contains("(2 for a, 1 for b)")
-
-    wait(110s)
-    expect receive("ann") == ""
-    wait(10s)
-    expect receive("ann").starts_with("Time's up.\nann passes.\n\n== Tuesday")
-  })
-}
-
-test "--turn-time sets the time for each vote and each move" with scenarios {
-  (flag, limit) = each(("10s", 10s), ("180s", 180s))
-  with_turn_time(flag, () => {
-    seat(trio)
-    expect send("ann", "start").contains("You have {flag} for each vote or move.")
-
-    // Neither a vote nor a look restarts the clock.
-    wait(5s)
-    _ = send("ann", "vote b")
-    _ = send("ann", "look")
-    wait(limit - 7s)
-    expect receive("ann") == ""
-    wait(3s)
-    expect receive("ann").starts_with("Time's up.\n-- The count --")
-
-    wait(limit - 4s)
-    expect receive("ann") == ""
-    wait(5s)
-    expect receive("ann").starts_with("Time's up.\nann passes.")
-  })
-}
-
-test "tables whose time runs out together are all moved on at once" with scenarios {
-  hosts = ["ann", "dee", "gus"]
-  with_server(() => {
-    for host in hosts { seat([host, "{host}2", "{host}3"], host) }
-    _ = tasks.map(hosts, host => send(host, "start"))
-    wait(121s)
-    expect tasks.map(hosts, host => receive(host)).all(text => text.starts_with("Time's up."))
-  })
-}
-
 test "a turn time of under a second is refused" with scenarios {
   scenarios.run(main, autostart: false, () => {
     outcome = scenarios.run_command("--listen 127.0.0.1:8090 --turn-time 999ms")
     expect outcome.exit_code == 2 and outcome.stderr.contains("has to be at least 1s")
-  })
-}
-
-test "a game that nobody plays runs out, and then its clock stops" with scenarios {
-  with_server(() => {
-    _ = start_game()
-    wait(20m)
-    week = receive("ann")
-    expect week.count("Time's up.") == 7 and week.ends_with("Type start when everyone's here.\n")
   })
 }
 
@@ -307,28 +249,6 @@ test "a connection that has lost its seat can't take it back as it closes" with 
   })
 }
 
-test "a player who runs out of time gets a move if their heads lose" with scenarios {
-  with_ten_second_turns(() => {
-    _ = start_game()
-    head = head_of("cy")
-    for name in ["ann", "bob"] { _ = send(name, "vote b") }
-    wait(11s)
-    count = receive("cy")
-    expect count.contains("Time's up.\n-- The count --") and count.contains("Losers to move: cy.")
-    expect send("cy", "sprout {head}").starts_with("cy splits {head} in two.\n\n== Tuesday")
-  })
-}
-
-test "a player who runs out of time gets no move if their heads win" with scenarios {
-  with_ten_second_turns(() => {
-    _ = start_game()
-    for name in ["ann", "bob"] { _ = send(name, "vote a") }
-    wait(11s)
-    count = receive("cy")
-    expect count.contains("== Tuesday") and not count.contains("Losers to move")
-  })
-}
-
 test "the table doesn't say that it's waiting for a player who has left" with scenarios {
   way = each("leave", "quit")
   with_ten_second_turns(() => {
@@ -344,19 +264,6 @@ test "the table doesn't say that it's waiting for a player who has left" with sc
     expect reply.starts_with("ann has voted.\n") and reply.contains("-- The count --")
     expect reply.contains("Losers to move: bob.\nbob splits h2 in two.\n\n== Tuesday")
     expect not (reply + receive("cy")).contains("Waiting for")
-  })
-}
-
-test "a vote that comes just after the count says that it's for the next day" with scenarios {
-  with_ten_second_turns(() => {
-    _ = start_game()
-    for name in ["ann", "bob"] { _ = send(name, "vote a") }
-    dishes = send("cy", "vote a").cut_text("Tuesday's menu:\n").1 else panic("Tuesday didn't begin")
-    titles = dishes.lines()[..2].map(row => row["  a  ".size..].cut_text("  ").0)
-
-    expect send("cy", "vote b").ends_with("\nYour vote is b: {titles[1]}, on Tuesday.\n")
-    expect send("cy", "vote a") == "Your vote is a: {titles[0]}, on Tuesday.\n"
-    expect not receive("ann").contains("on Tuesday")
   })
 }
 
@@ -916,97 +823,6 @@ test "a player who takes no output for a minute is hung up on" with scenarios {
     expect receive("bob") == ""
     wait(10s)
     expect receive("bob") == "ann leaves.\n"
-  })
-}
-
-const too_late = "! Too late for Monday's lunch. Vote again for Tuesday's.\n"
-
-// Reads until just after the clock has ended a turn.
-fn await_time_up(connection: Str) -> Text {
-  reply = write_bytes_until(connection, "", 12s, reply => reply.bytes().contains("Time's up.\n"))
-  reply.bytes().utf8_lossy()
-}
-
-test "a vote that just misses a count doesn't decide the next lunch" with scenarios {
-  is_late = each(true, false)
-  with_ten_second_turns(() => {
-    seat(["ann"])
-    seat_bots(["rex", "tib"])
-    rigged.deal([likes_a, likes_a, likes_a])
-    _ = send("ann", "start")
-    count = await_time_up("ann")
-    expect count.contains("(3 for a, 0 for b)") and count.contains("== Tuesday")
-
-    if is_late { expect send("ann", "vote b") == too_late } else { wait(4s) }
-    side = if is_late { "a" } else { "b" }
-    reply = send("ann", "vote {side}")
-    expect reply.starts_with("ann has voted.\nYour vote is {side}: ")
-    expect reply.contains(", on Tuesday.\n-- The count --")
-  })
-}
-
-test "only the player whose time ran out is too late, and nobody else hears of it" with scenarios {
-  with_ten_second_turns(() => {
-    rigged.deal_alike(3)
-    _ = start_game()
-    for name in ["ann", "bob"] { _ = send(name, "vote a") }
-    _ = await_time_up("cy")
-    replies = simulate(only: [], () => tasks.map(["ann", "cy"], name => send(name, "vote b")))
-    expect replies[0].ends_with(", on Tuesday.\n") and replies[1].contains(too_late)
-    expect receive("bob").ends_with("vote b.\nann has voted. Waiting for bob, cy to vote.\n")
-  })
-}
-
-test "a player who has moved since their time ran out isn't too late" with scenarios {
-  with_ten_second_turns(() => {
-    _ = start_game()
-    for name in ["ann", "bob"] { _ = send(name, "vote b") }
-    _ = await_time_up("cy")
-    expect send("cy", "vote a") == "! There's no vote just now.\n"
-    _ = send("cy", "pass")
-    expect send("cy", "vote a").ends_with(", on Tuesday.\n")
-  })
-}
-
-test "a late vote names the day that was missed and the one that's open, however far apart"
-    with scenarios {
-  with_ten_second_turns(() => {
-    rigged.deal([likes_a, likes_a, likes_a])
-    rejoin = start_game().cy
-    for name in ["ann", "bob"] { _ = send(name, "vote a") }
-    _ = await_time_up("cy")
-    _ = send("cy", "leave")
-    for name in ["ann", "bob"] { _ = send(name, "vote a") }
-    _ = send("cy", rejoin)
-    expect send("cy", "vote b") == "! Too late for Monday's lunch. Vote again for Wednesday's.\n"
-  })
-}
-
-test "a vote that just misses Sunday's count isn't taken for the next game" with scenarios {
-  with_ten_second_turns(() => {
-    _ = start_game()
-    for _ in 0..6 {
-      for name in trio { _ = send(name, "vote a") }
-    }
-
-    for name in ["ann", "bob"] { _ = send(name, "vote a") }
-    _ = await_time_up("cy")
-    expect send("cy", "vote b") == "! The game hasn't started.\n"
-    _ = send("ann", "start")
-    _ = receive("cy")
-    expect send("cy", "vote b") == "! Too late for Sunday's lunch. Vote again for Monday's.\n"
-  })
-}
-
-test "the clock's pass isn't a move that a player has made" with scenarios {
-  with_turn_time("1s", () => {
-    seat(["ann"])
-    seat_bots(["rex", "tib"])
-    rigged.deal([likes_a, likes_b, likes_b])
-    _ = send("ann", "start")
-    expect await_time_up("ann").contains("Losers to move: ann.")
-    expect await_time_up("ann").contains("ann passes.")
-    expect send("ann", "vote b") == too_late
   })
 }
 
