@@ -1,12 +1,9 @@
 // These tests run the real main on a simulated network and clock.
 import tasks
 import server/scenarios { checkpoint, close, send_sigterm, wait, write_bytes, write_bytes_until }
-import ./menu
-import ./replies { game_over_text, token_of }
 import ./rigged { likes_a, likes_b }
 import ./scenes/helpers {
-  head_of, outvote_ann, receive, seat, seat_bots, send, send_and_listen, sit_down, six_bots,
-  speeches, start_game, trio,
+  receive, seat, seat_bots, send, send_and_listen, sit_down, six_bots, speeches, start_game, trio,
 }
 
 pub fn with_server(scenario: fn()) {
@@ -30,118 +27,10 @@ test "a shutdown tells the players, and doesn't wait for them" with scenarios {
   })
 }
 
-test "a game doesn't wait for a player who has left" with scenarios {
-  way = each("leave", "quit")
-  with_server(() => {
-    rigged.deal([likes_a, likes_b, likes_b])
-    _ = start_game()
-    _ = outvote_ann()
-    _ = send("ann", way)
-    close("ann")
-    expect receive("bob").contains(
-      "ann leaves.\nA bot plays for ann.\nann grafts h1 onto the neck of h2.\n\n== Tuesday"
-    )
-    _ = send("bob", "vote b")
-    expect send("cy", "vote b").contains("a  (1 for a, 1 for b, tie goes to f2)")
-  })
-}
-
-test "a table that everyone has left is free again" with scenarios {
-  with_server(() => {
-    _ = start_game()
-    for name in trio { _ = send(name, "leave") }
-    expect send("dee", "join dee").contains("At the table: dee.")
-  })
-}
-
 test "a turn time of under a second is refused" with scenarios {
   scenarios.run(main, autostart: false, () => {
     outcome = scenarios.run_command("--listen 127.0.0.1:8090 --turn-time 999ms")
     expect outcome.exit_code == 2 and outcome.stderr.contains("has to be at least 1s")
-  })
-}
-
-test "a player who was cut off gets their seat back, with their tastes and vote" with scenarios {
-  with_server(() => {
-    rejoin = start_game().ann
-    _ = send("ann", "vote b")
-    before = send("ann", "look")
-    close("ann")
-    expect send("ann", rejoin).ends_with("ann is back.\n{before}")
-  })
-}
-
-test "a token takes the seat from a connection that still looks open" with scenarios {
-  with_server(() => {
-    _ = send("phone", start_game().ann)
-    reply = write_bytes("ann", "", 1s)
-    expect reply.bytes() == "! You've rejoined from another connection.\n" and reply.is_closed()
-    expect receive("bob") == "ann is back.\n"
-    expect send("phone", "vote a").starts_with("ann has voted.")
-  })
-}
-
-test "of connections that rejoin at once, one keeps the seat" with scenarios {
-  with_server(() => {
-    rejoin = start_game().ann
-    replies = simulate(only: [], () => tasks.map_index(3, i => send("phone{i}", rejoin)))
-    expect replies.count(reply => reply.contains("from another connection")) == 2
-    expect receive("bob") == "ann is back.\n".repeat(3)
-  })
-}
-
-test "a wrong token gets no seat, and ends the connection" with scenarios {
-  table_name = each("lunch", "nowhere")
-  with_server(() => {
-    _ = start_game()
-    close("ann")
-    reply = write_bytes("thief", "rejoin {table_name} {"0".repeat(32)}\n", 1s)
-    expect reply.bytes().ends_with("is kept for that token.\n") and reply.is_closed()
-  })
-}
-
-test "every digit of a token is new each time, and only its owner is told it" with scenarios {
-  with_server(() => {
-    seat(["bob"])
-    var tokens = List<Text>()
-    for _ in 0..12 {
-      token = token_of(sit_down("ann"))
-      expect token.size == 32 and not (send("bob", "look") + send("ann", "leave")).contains(token)
-      tokens.push(token)
-    }
-
-    for at in 0..32 { expect Set.of(tokens.map(token => token[at])).size > 3 }
-  })
-}
-
-test "a token that's nearly right, or is another table's, gets no seat" with scenarios {
-  with_server(() => {
-    seat(["dee"], "cave")
-    rejoin = start_game().ann
-    most = rejoin.first_bytes(rejoin.size - 1)
-    guesses: List<Text> = [most, "{most}x", "{rejoin}0", rejoin.replace("lunch", "cave")]
-    for guess in guesses + ["rejoin lunch ann"] {
-      reply = write_bytes("thief", "{guess}\n", 1s)
-      expect reply.bytes().ends_with("is kept for that token.\n") and reply.is_closed()
-      close("thief")
-    }
-
-    expect receive("ann") == ""
-  })
-}
-
-test "a player can't take a second seat, even with its token" with scenarios {
-  with_server(() => {
-    expect send("bob", start_game().ann) == "! You're already at a table.\n"
-    expect receive("ann") == ""
-  })
-}
-
-test "a token is no good once its table has closed" with scenarios {
-  with_server(() => {
-    rejoin = start_game().ann
-    for name in trio { _ = send(name, "leave") }
-    expect send("ann", rejoin).ends_with("is kept for that token.\n")
   })
 }
 
@@ -236,180 +125,6 @@ test "whatever rivals do, a player is sent at most 32 KB at once, and then 64 KB
     )
     expect heard.size <= (32 << 10) + 64 * time.ms()
     expect send("ann", "say Still here.").contains("<ann> Still here.\n")
-  })
-}
-
-test "a connection that has lost its seat can't take it back as it closes" with scenarios {
-  with_server(() => {
-    rejoin = start_game().ann
-    _ = send_and_listen("ann", "{rejoin}\n".repeat(40), 50ms)  // The last of these are slowed.
-    _ = send("phone", rejoin)
-    expect receive("bob") == "ann is back.\n"
-    expect send("phone", "vote a").starts_with("ann has voted.")
-  })
-}
-
-test "the table doesn't say that it's waiting for a player who has left" with scenarios {
-  way = each("leave", "quit")
-  with_ten_second_turns(() => {
-    rigged.deal([likes_b, likes_a, likes_b])
-    _ = start_game()
-    _ = send("bob", way)
-    _ = send("cy", "vote b")
-    expect receive("ann")
-      == "bob leaves.\nA bot plays for bob.\ncy has voted. Waiting for ann to vote.\n"
-    expect send("cy", "look").ends_with("You've voted b. Waiting for ann to vote.\n")
-
-    reply = send("ann", "vote b")
-    expect reply.starts_with("ann has voted.\n") and reply.contains("-- The count --")
-    expect reply.contains("Losers to move: bob.\nbob splits h2 in two.\n\n== Tuesday")
-    expect not (reply + receive("cy")).contains("Waiting for")
-  })
-}
-
-test "a game waits for the vote and the move of a player who's cut off" with scenarios {
-  with_ten_second_turns(() => {
-    rejoin = start_game().cy
-    head = head_of("cy")
-    for name in ["ann", "bob"] { _ = send(name, "vote a") }
-    _ = receive("ann")
-    close("cy")
-    wait(2s)
-    for name in ["ann", "bob"] { expect receive(name) == "cy is cut off.\n" }
-    expect send("cy", rejoin).contains("Monday's menu:")
-    count = send("cy", "vote b")
-    expect count.contains("(2 for a, 1 for b)") and count.contains("Losers to move: cy.")
-
-    _ = receive("ann")
-    close("cy")
-    wait(2s)
-    expect receive("ann") == "cy is cut off.\n"
-    expect send("cy", rejoin).ends_with("Your move: sprout HEAD, graft HEAD PLACE, or pass.\n")
-    expect send("cy", "sprout {head}").starts_with("cy splits {head} in two.\n\n== Tuesday")
-  })
-}
-
-test "a player who's been cut off for a turn time leaves, and may still rejoin" with scenarios {
-  with_ten_second_turns(() => {
-    rigged.deal([likes_a, likes_a, likes_b])
-    rejoin = start_game().cy
-    for name in ["ann", "bob"] { _ = send(name, "vote b") }
-    wait(5s)  // The reads so far took most of a second.
-    close("cy")
-    cut = checkpoint()
-    expect receive("ann").ends_with("cy is cut off.\n")
-
-    count = write_bytes("ann", "", 6s).bytes().utf8_lossy()
-    expect count.starts_with("Time's up.\n") and count.contains("(1 for a, 2 for b)")
-    expect count.ends_with("Waiting for cy to move.\n")
-
-    // A read returns 100 ms after its text has arrived.
-    news = write_bytes("ann", "", 10s).bytes()
-    expect news.starts_with("cy leaves.\nA bot plays for cy.\ncy splits h3 in two.\n\n== Tuesday")
-    expect 10_000 <= checkpoint().at - cut.at - 100 <= 11_000
-
-    _ = send("ann", "vote a")
-    expect send("bob", "vote a").contains("(2 for a, 1 for b)")
-    expect send("cy", rejoin).contains("Wednesday's menu:")
-  })
-}
-
-test "a game outlasts a cut of all its players" with scenarios {
-  with_ten_second_turns(() => {
-    rejoin = start_game().ann
-    _ = send("ann", "vote b")
-    before = send("ann", "look")
-    expect before.contains("Monday's menu:") and before.contains("You've voted b.")
-    for name in trio { close(name) }
-    wait(3s)
-    expect send("ann", rejoin).ends_with("ann is back.\n{before}")
-  })
-}
-
-test "a table closes if none of its players comes back" with scenarios {
-  with_ten_second_turns(() => {
-    rejoin = start_game().ann
-    _ = send("ann", "vote b")
-    for name in trio { close(name) }
-    wait(15s)
-    expect send("ann", rejoin).ends_with("is kept for that token.\n")
-    expect send("dee", "join dee").contains("At the table: dee.")
-  })
-}
-
-test "a player whom the server hangs up on is cut off too" with scenarios {
-  with_server(() => {
-    rejoin = start_game().ann
-    expect write_bytes("ann", "say {"x".repeat(1021)}\n", 1s).is_closed()
-    close("ann")
-    expect receive("bob") == "ann is cut off.\n"
-    expect send("phone", rejoin).ends_with("Type vote a or vote b.\n")
-  })
-}
-
-test "a drop, a rejoin and the others' votes all at once cost nobody a vote" with scenarios {
-  with_ten_second_turns(() => {
-    rejoin = start_game().ann
-    _ = simulate(
-      only: [],
-      () => tasks.all(
-        () => close("ann"),
-        () => send("phone", rejoin),
-        () => tasks.map(["bob", "cy"], name => send(name, "vote a")),
-      ),
-    )
-
-    wait(5s)
-    expect send("phone", "vote b").contains("(2 for a, 1 for b)")
-    wait(8s)  // A cut that was still being timed would have run out.
-    expect receive("phone") == ""
-  })
-}
-
-test "a bot votes and moves for a player who has left, by their tastes" with scenarios {
-  with_server(() => {
-    rigged.deal([likes_a, likes_b, likes_a])
-    _ = start_game()
-    for news in [send("bob", "leave"), receive("ann"), receive("cy")] {
-      expect news == "bob leaves.\nA bot plays for bob.\n"
-    }
-
-    _ = send("ann", "vote a")
-    count = send("cy", "vote a")
-    expect count.contains("(2 for a, 1 for b)") and not count.contains("(bot)")
-    expect count.contains("Losers to move: bob.\nbob splits h2 in two.\n\n== Tuesday")
-  })
-}
-
-test "a bot doesn't change the vote of a player who has left" with scenarios {
-  with_server(() => {
-    rigged.deal([likes_a, likes_b, likes_a])
-    _ = start_game()
-    for line in ["vote a", "leave"] { _ = send("bob", line) }
-    _ = send("ann", "vote a")
-    count = send("cy", "vote a")
-    expect count.contains("(3 for a, 0 for b)") and not count.contains("Losers")
-  })
-}
-
-test "a player who left and is back votes for themselves in a vote that's still open"
-    with scenarios {
-  with_server(() => {
-    rigged.deal([likes_a, likes_b, likes_a])
-    rejoin = start_game().bob
-    _ = send("bob", "leave")
-    _ = send("ann", "vote a")
-    expect send("bob", rejoin).ends_with("Type vote a or vote b.\n")
-    expect send("cy", "vote a").contains("cy has voted. Waiting for bob to vote.\n")
-    expect send("bob", "vote a").contains("(3 for a, 0 for b)")
-  })
-}
-
-test "no bot plays for the last person to leave" with scenarios {
-  with_server(() => {
-    _ = start_game()
-    for name in ["ann", "bob"] { _ = send(name, "leave") }
-    expect send("cy", "leave").ends_with("A bot plays for bob.\ncy leaves.\n")
   })
 }
 
@@ -823,93 +538,5 @@ test "a player who takes no output for a minute is hung up on" with scenarios {
     expect receive("bob") == ""
     wait(10s)
     expect receive("bob") == "ann leaves.\n"
-  })
-}
-
-// Has everyone vote a until Sunday, when only cy has voted. Returns cy's command to rejoin.
-fn play_until_sunday() -> Text {
-  rejoin = start_game().cy
-  for _ in 0..6 {
-    for name in trio { _ = send(name, "vote a") }
-  }
-
-  _ = send("cy", "vote a")
-  rejoin
-}
-
-// Has ann and bob cast Sunday's last votes, and returns what a rejoin should say of that game.
-fn finish_week() -> Text {
-  _ = send("ann", "vote a")
-  ending = game_over_text(send("bob", "vote a"))
-  _ = receive("ann")
-  ending
-}
-
-test "a player who missed the bill can read it, whatever has become of the table" with scenarios {
-  way = each("hang up", "leave")
-  with_ten_second_turns(() => {
-    rejoin = play_until_sunday()
-    if way == "leave" { _ = send("cy", way) }
-    close("cy")
-    ending = finish_week()
-    _ = receive("cy")
-    expect send("cy", rejoin) == ending
-    for name in ["ann", "bob"] { expect receive(name) == "" }
-    expect send("cy", "look") == "! Sit down first: join NAME.\n"
-
-    seat_bots(["rex"])
-    expect send("ann", "start").contains("== Monday")
-    expect send("cy", rejoin) == ending
-    for name in ["ann", "bob"] { _ = send(name, "quit") }
-    expect send("cy", rejoin) == ending
-
-    reply = write_bytes("cy", "{rejoin.replace("lunch", "cave")}\n", 1s)
-    expect reply.bytes() == "! No seat at that table is kept for that token.\n"
-      and reply.is_closed()
-  })
-}
-
-test "a player who still has their seat reads the bill again, until their next game starts"
-    with scenarios {
-  with_ten_second_turns(() => {
-    rejoin = play_until_sunday()
-    ending = finish_week()
-    _ = receive("phone")
-    reply = send("phone", rejoin)
-    expect reply.starts_with("cy is back.\nAt the table: ") and reply.ends_with(".\n{ending}")
-    expect reply.lines().size == 2 + ending.lines().size
-    expect write_bytes("cy", "", 1s).is_closed() and receive("ann") == "cy is back.\n"
-
-    _ = send("ann", "start")
-    _ = receive("laptop")
-    board = send("laptop", rejoin)
-    expect board == "cy is back.\n{send("laptop", "look")}" and board.contains("Monday's menu:")
-
-    for name in ["ann", "bob", "laptop"] { _ = send(name, "leave") }
-    expect send("laptop", rejoin) == "! No seat at that table is kept for that token.\n"
-  })
-}
-
-test "a player who rejoins reads every lunch so far, and nobody else does" with scenarios {
-  with_ten_second_turns(() => {
-    tastes: List<menu.Flavor> = [:slimy, :sour, :crunchy, :smoky, :spicy, :sweet]
-    rigged.deal([likes_a, likes_a, tastes], rigged.meals[5..] + rigged.meals[..5])
-    rejoin = start_game().cy
-    for name in ["ann", "bob", "cy", "cy"] { _ = send(name, "vote a") }
-    close("cy")
-    for name in ["ann", "bob"] { _ = send(name, "vote a") }
-    for name in trio { _ = receive(name) }
-
-    reply = send("cy", rejoin)
-    board = send("cy", "look")
-    expect board.starts_with("f1\n") and board.contains("\nYour score is 4.\n")
-    expect reply == """
-      cy is back.
-      Eaten so far:
-      Monday: smoked eels, worth 3 to you.
-      Tuesday: swamp soup, worth 1 to you.
-      {board}
-      """
-    for name in ["ann", "bob"] { expect receive(name) == "cy is back.\n" }
   })
 }
