@@ -51,6 +51,26 @@ test "a vote and a quit that wait behind slowed talk outlast a close" with scena
   })
 }
 
+test "a move that waits behind slowed talk opens the next day, and only then is its player cut off"
+    with scenarios {
+  with_ten_second_turns(() => {
+    rigged.deal_alike(3)
+    _ = start_game()
+    for name in ["ann", "bob"] { _ = send(name, "vote a") }
+    _ = send("cy", "vote b")
+    for name in ["ann", "bob"] { _ = receive(name) }
+    send_and_close("cy", "{speeches(8)}sprout h3\n")
+    wait(2s)
+    talk = "<cy> {"x".repeat(1000)}\n".repeat(8)
+    for name in ["ann", "bob"] {
+      news = receive(name)
+      expect news.starts_with("{talk}cy splits h3 in two.\n\n== Tuesday, lunch 2 of 7 ==\n")
+      expect news.ends_with("\nType vote a or vote b.\ncy is cut off.\n")
+      expect news.count("cut off") == 1
+    }
+  })
+}
+
 test "a player is only cut off after their last whole line" with scenarios {
   with_ten_second_turns(() => {
     rigged.deal_alike(3)

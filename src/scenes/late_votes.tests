@@ -56,6 +56,23 @@ test "only the player whose time ran out is too late, and nobody else hears of i
   })
 }
 
+test "a vote is still too late after other refusals, a try and a look at the votes" with scenarios {
+  with_ten_second_turns(() => {
+    _ = start_game()
+    board: Text = send("cy", "look").cut_text("Your secret tastes").0
+    for name in ["ann", "bob"] { _ = send(name, "vote a") }
+    _ = await_time_up("cy")
+    expect send("cy", "vote c") == "! Type vote a or vote b.\n"
+    expect send("cy", "pass")
+      == "! It isn't your move. The losers of each vote move, one at a time.\n"
+    expect send("cy", "try pass") == "That move would give:\n{board}"
+    expect send("cy", "vote b") == too_late
+    expect send("cy", "votes cy") == "cy's votes:\nMonday: no vote.\n"
+    reply = send("cy", "vote b")
+    expect reply.contains("\nYour vote is b: ") and reply.ends_with(", on Tuesday.\n")
+  })
+}
+
 test "a player who has moved since their time ran out isn't too late" with scenarios {
   with_ten_second_turns(() => {
     _ = start_game()

@@ -110,6 +110,26 @@ test "every digit of a token is new each time, and only its owner is told it" wi
   })
 }
 
+test "a mistyped rejoin is explained in private, and one in upper case is taken" with scenarios {
+  with_ten_second_turns(() => {
+    rejoin = start_game().cy
+    close("cy")
+    _ = receive("phone")
+    lines: List<Text> = ["rejoin", "rejoin lunch", "{rejoin} please"]
+    for line in lines {
+      expect send("phone", line)
+        == "! Type rejoin TABLE TOKEN, as you were shown when you sat down.\n"
+    }
+
+    reply = write_bytes("phone", "leave\n", 1s)
+    expect reply.bytes() == "! Sit down first: join NAME.\n" and not reply.is_closed()
+    for name in ["ann", "bob"] { expect receive(name) == "cy is cut off.\n" }
+
+    welcome = send("phone", rejoin.upper_ascii())
+    expect welcome == "cy is back.\n{send("phone", "look")}" and welcome.contains("Monday's menu:")
+  })
+}
+
 test "a wrong token gets no seat, and ends the connection" with scenarios {
   table_name = each("lunch", "nowhere")
   with_server(() => {
@@ -186,5 +206,32 @@ test "a player who still has their seat reads the bill again, until their next g
 
     for name in ["ann", "bob", "laptop"] { _ = send(name, "leave") }
     expect send("laptop", rejoin) == "! No seat at that table is kept for that token.\n"
+  })
+}
+
+test "a player who sits at another table has to leave it to read a bill" with scenarios {
+  with_ten_second_turns(() => {
+    rejoin = play_until_sunday()
+    close("cy")
+    ending = finish_week()
+    seat(["cy"], "cave")
+    expect send("cy", rejoin) == "! You're already at a table.\n"
+    _ = send("cy", "leave")
+    expect send("cy", rejoin) == ending
+  })
+}
+
+test "a newcomer of the same name gets no old bill, and the old token gets no seat" with scenarios {
+  with_ten_second_turns(() => {
+    rigged.deal_alike(3)
+    rejoin = play_until_sunday()
+    close("cy")
+    ending = finish_week()
+    newcomers_rejoin = sit_down("cy")
+    for name in ["ann", "bob", "phone", "laptop"] { _ = receive(name) }
+
+    expect send("phone", rejoin) == ending
+    for name in trio { expect receive(name) == "" }
+    expect send("laptop", newcomers_rejoin) == "cy is back.\nAt the table: ann, bob, cy.\n"
   })
 }

@@ -1,9 +1,9 @@
 // Sitting down at a table, and getting up before a game.
 import tasks
 import server/scenarios { close }
-import ../main { with_server }
+import ../main { with_server, with_ten_second_turns }
 import ../replies
-import ./helpers { receive, seat, send }
+import ./helpers { receive, seat, seat_bots, send, six_bots }
 
 test "players hear their own table and no other" with scenarios {
   with_server(() => {
@@ -54,5 +54,23 @@ test "a game starts with three players, and then nobody can join" with scenarios
     expect send("cy", "start").contains("Your secret tastes: ")
     expect send("cy", "start") == "! The game has already started.\n"
     expect send("dee", "join dee").contains("! That table is in the middle of a game.")
+  })
+}
+
+test "join is refused for a game that's on, a name that's taken and a full table, in that order"
+    with scenarios {
+  with_ten_second_turns(() => {
+    seat(["ann"])
+    seat_bots(six_bots)
+    _ = receive("other")
+    expect send("other", "join ann") == "! Someone at that table has that name.\n"
+    expect send("other", "join bob")
+      == "! That table has seven players. Try another: join NAME TABLE.\n"
+
+    _ = send("ann", "start")
+    for line in ["join ann", "join bob"] {
+      expect send("other", line)
+        == "! That table is in the middle of a game. Try another: join NAME TABLE.\n"
+    }
   })
 }
