@@ -33,5 +33,5 @@ pub fn overdue_tables() -> List<Text> {
 }
 
 pub fn keep_time(table_name: Str) {
-  shared_state.change(SharedHall, (hall, tx) => hall.call_time(edit tx, table_name))
+  shared_state.change(SharedHall, (hall, tx) => hall.keep_time(edit tx, table_name))
 }

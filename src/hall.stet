@@ -104,7 +104,7 @@ pub fn Hall.run(edit self, edit tx: Tx, client: ClientId, command: Command) {
     :rejoin(table_name, token) => @rejoin(edit tx, client, table_name, token)
     :leave => @leave(edit tx, client, @table_of(client))
     :quit => {
-      @dismiss(edit tx, client, "Goodbye.")
+      @hang_up(edit tx, client, "Goodbye.")
       if @is_seated(client) { @leave(edit tx, client, @table_of(client)) }
     }
     :at_table(action) => {
@@ -147,7 +147,7 @@ fn Hall.rejoin(edit self, edit tx: Tx, client: ClientId, table_name: Str, token:
 fn Hall.take_seat(edit self, edit tx: Tx, client: ClientId, table_name: Str, token: Str) {
   if @parties.at_to_edit(table_name).rejoin(client, token) is some(displaced) {
     @clients.at_to_edit(displaced).table_name = none
-    @dismiss(edit tx, displaced, "! You've rejoined from another connection.")
+    @hang_up(edit tx, displaced, "! You've rejoined from another connection.")
   }
 
   @clients.at_to_edit(client).table_name = table_name
@@ -165,7 +165,7 @@ pub fn Hall.overdue_tables(self, now: MonotonicTime) -> List<Text> {
 }
 
 // Does nothing if the table has moved on since it was found to be overdue.
-pub fn Hall.call_time(edit self, edit tx: Tx, table_name: Str) {
+pub fn Hall.keep_time(edit self, edit tx: Tx, table_name: Str) {
   edit party = @parties.get_to_edit(table_name) else return
   party.keep_time(Clock.monotonic())
   @settle(edit tx, table_name)
@@ -197,10 +197,10 @@ fn Hall.settle(edit self, edit tx: Tx, table_name: Str) {
 
 pub fn Hall.refuse(edit self, edit tx: Tx, client: ClientId, refusal: Refusal) {
   text = "! {refusal.message}"
-  if refusal == :bad_token { @dismiss(edit tx, client, text) } else { @tell(edit tx, client, text) }
+  if refusal == :bad_token { @hang_up(edit tx, client, text) } else { @tell(edit tx, client, text) }
 }
 
-fn Hall.dismiss(edit self, edit tx: Tx, client: ClientId, farewell: Str) {
+fn Hall.hang_up(edit self, edit tx: Tx, client: ClientId, farewell: Str) {
   @tell(edit tx, client, farewell)
   @clients.at_to_edit(client).outbox.is_last = true
 }

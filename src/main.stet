@@ -28,8 +28,8 @@ claim never uses Party.move except [Party.act]
 claim never uses Game.vote except [Party.vote, Party.end_turn]
 claim never uses Game.move except [Party.move, Party.end_turn]
 claim never uses Game.serve except [Party.end_turn]
-claim never uses Party.end_turn except [Party.call_time, Party.end_finished_turns]
-claim never uses Party.call_time except [Party.keep_time]
+claim never uses Party.end_turn except [Party.time_out_turn, Party.end_finished_turns]
+claim never uses Party.time_out_turn except [Party.keep_time]
 
 claim never uses Party.see_off except [
   Party.leave,

@@ -48,7 +48,7 @@ fn Member.is_kept_for(self, token: Str) -> Bool { @token is some(own) and own.ma
 fn Member.is_played_by_bot(self) -> Bool { @presence is :left | :bot }
 
 // The same, for claims.
-spec fn is_bots_seat(members: [Member], seat: Seat) -> Bool {
+spec fn is_played_by_bot(members: [Member], seat: Seat) -> Bool {
   members.get(seat)?.presence is some(:left | :bot)
 }
 
@@ -271,7 +271,7 @@ pub fn Party.is_overdue(self, now: MonotonicTime) -> Bool { @overdue_wait(now) i
 // Ends the waits that have taken too long, in the order in which they ran out.
 pub fn Party.keep_time(edit self, now: MonotonicTime) {
   // Neither a turn nor a player who's cut off is given less than the turn time.
-  claim before Party.call_time(party) {
+  claim before Party.time_out_turn(party) {
     party.turn_began is some(began) and now - began >= party.turn_time
   }
 
@@ -292,7 +292,7 @@ pub fn Party.keep_time(edit self, now: MonotonicTime) {
       @end_finished_turns()
       if @is_deserted() { @turn_began = none }  // Otherwise bots could play on to a bill.
     } else {
-      @call_time()
+      @time_out_turn()
     }
   }
 }
@@ -310,7 +310,7 @@ fn Party.overdue_wait(self, now: MonotonicTime) -> Wait? {
 }
 
 // Ends a turn that has taken too long.
-fn Party.call_time(edit self) {
+fn Party.time_out_turn(edit self) {
   @announce("Time's up.")
   if @game is some(game) and game.phase is :voting(_) {
     miss = Miss { day: game.served.size, at: Clock.monotonic() }
@@ -368,7 +368,7 @@ fn Party.vote(edit self, seat: Seat, side: Side) {
   game.vote(seat, side)
   reply = views.vote_taken(game, side)
   if is_first_vote {
-    @announce(views.vote_cast(game, @names(), @bot_seats(), seat))
+    @announce(views.vote_cast(game, @names(), @played_by_bots(), seat))
   }
 
   @tell(seat, reply)
@@ -397,7 +397,7 @@ fn Party.report_move(edit self, seat: Seat, move: Move) {
 fn Party.end_finished_turns(edit self) {
   claim before Party.end_turn(party) {
     party.game is some(game) and every seat: Seat {
-      if is_due(game, seat) { is_bots_seat(party.members, seat) }
+      if is_due(game, seat) { is_played_by_bot(party.members, seat) }
     }
   }
 
@@ -412,7 +412,7 @@ fn Party.end_finished_turns(edit self) {
 fn Party.end_turn(edit self) {
   // A bot only casts a vote that's missing, in its own seat or that of a player who has left.
   claim before Game.vote(game, voter, side) {
-    is_bots_seat(old @members, voter)
+    is_played_by_bot(old @members, voter)
       and is_due(game, voter)
       and side == bot.choose_side(game, voter)
   }
@@ -420,14 +420,14 @@ fn Party.end_turn(edit self) {
   // No bot misses a count.
   claim before Game.serve(game) {
     every seat: Seat {
-      not (is_due(game, seat) and is_bots_seat(old @members, seat))
+      not (is_due(game, seat) and is_played_by_bot(old @members, seat))
     }
   }
 
   // A bot moves for those seats, and anyone else passes.
   claim before Game.move(game, mover, move) {
     move
-      == if is_bots_seat(old @members, mover) {
+      == if is_played_by_bot(old @members, mover) {
         bot.choose_move(game.hydra, game.players, mover)
       } else {
         :pass
@@ -473,16 +473,16 @@ fn Party.open_turn(edit self) {
   }
 
   game = @game else panic("there's no game")
-  (names, bot_seats) = (@names(), @bot_seats())
+  (names, played_by_bots) = (@names(), @played_by_bots())
   @turn_began = if game.phase is :over { none } else { Clock.monotonic() }
   match game.phase {
     :voting(_) => {
       @announce("\n{views.heading(game)}\n{views.board(game, names)}")
-      for seat in @listeners() { @tell(seat, views.prompt(game, names, bot_seats, seat)) }
+      for seat in @listeners() { @tell(seat, views.prompt(game, names, played_by_bots, seat)) }
     }
     :moving(movers) => {
-      @tell(movers[0], views.prompt(game, names, bot_seats, movers[0]))
-      waiting = views.waiting_for(game, names, bot_seats) else return
+      @tell(movers[0], views.prompt(game, names, played_by_bots, movers[0]))
+      waiting = views.waiting_for(game, names, played_by_bots) else return
       for seat in game.seats() {
         if seat != movers[0] { @tell(seat, waiting) }
       }
@@ -500,7 +500,7 @@ fn Party.open_turn(edit self) {
 
 fn Party.overview(self, seat: Seat) -> Text {
   game = @game else return @roll_call()
-  views.overview(game, @names(), @bot_seats(), seat)
+  views.overview(game, @names(), @played_by_bots(), seat)
 }
 
 fn Party.voting_record(self, viewer: Seat, name: Str) -> Text {
@@ -540,7 +540,7 @@ fn Party.names(self) -> List<Text> { @members.map(member => member.name) }
 
 fn Party.tokens(self) -> List<Token> { @members.filter_map(member => member.token) }
 
-fn Party.bot_seats(self) -> List<Seat> { @seats_where(member => member.is_played_by_bot()) }
+fn Party.played_by_bots(self) -> List<Seat> { @seats_where(member => member.is_played_by_bot()) }
 
 // Views take time to draw, so they aren't drawn for the other seats.
 fn Party.listeners(self) -> List<Seat> { @seats_where(member => member.presence is :connected(_)) }

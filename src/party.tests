@@ -113,7 +113,7 @@ fn Party.step(edit self, step: Step) {
     :rejoin(seat) => if seat < @members.size and not @is_deserted() {
       _ = @rejoin(ClientId(seat), token_for(seat).text)
     }
-    :time_up => @call_time()
+    :time_up => @time_out_turn()
   }
 }
 
@@ -270,7 +270,7 @@ test "a game is always waiting for someone who hasn't left" (
   for step in steps {
     party.step(step)
     game = party.game else return
-    expect party.is_deserted() or game.awaited().any(seat => not party.bot_seats().has(seat))
+    expect party.is_deserted() or game.awaited().any(seat => not party.played_by_bots().has(seat))
   }
 }
 

@@ -41,7 +41,13 @@ pub type View =
 
 type Outcome = shown(Text) | refused(Refusal)
 
-fn outcome_of(view: View, game: Game, names: [Text], bot_seats: [Seat], viewer: Seat) -> Outcome {
+fn outcome_of(
+  view: View,
+  game: Game,
+  names: [Text],
+  played_by_bots: [Seat],
+  viewer: Seat,
+) -> Outcome {
   :shown(match view {
     :heading => views.heading(game)
     :board => views.board(game, names)
@@ -49,10 +55,10 @@ fn outcome_of(view: View, game: Game, names: [Text], bot_seats: [Seat], viewer: 
       return :refused(refusal)
     }
     :tastes => views.tastes(game, viewer)
-    :overview => views.overview(game, names, bot_seats, viewer)
-    :prompt => views.prompt(game, names, bot_seats, viewer)
-    :waiting_for => views.waiting_for(game, names, bot_seats) else ""
-    :vote_cast(voter) => views.vote_cast(game, names, bot_seats, voter)
+    :overview => views.overview(game, names, played_by_bots, viewer)
+    :prompt => views.prompt(game, names, played_by_bots, viewer)
+    :waiting_for => views.waiting_for(game, names, played_by_bots) else ""
+    :vote_cast(voter) => views.vote_cast(game, names, played_by_bots, voter)
     :vote_taken(side) => views.vote_taken(game, side)
     :too_late(missed_day) => views.too_late(game, missed_day)
     :voting_record(voter) => views.voting_record(game, names, viewer, voter)
@@ -66,7 +72,7 @@ pub fn views_keep_secrets(
   other: Game,
   viewer: Seat,
   names: [Text],
-  bot_seats: [Seat],
+  played_by_bots: [Seat],
   view: View,
 ) -> Bool fails nothing {
   proved require look_alike(one, other, viewer)
@@ -78,8 +84,8 @@ pub fn views_keep_secrets(
   }
 
   prove one.awaited() == other.awaited()
-  outcome_of(view, one, names, bot_seats, viewer)
-    == outcome_of(view, other, names, bot_seats, viewer)
+  outcome_of(view, one, names, played_by_bots, viewer)
+    == outcome_of(view, other, names, played_by_bots, viewer)
 }
 
 // Nor does what a bot does in a seat depend on anyone else's secrets.

@@ -9,13 +9,13 @@ pub fn run() {
     now = Clock.monotonic()
     for table_name in shared_state.read(SharedHall, hall => hall.overdue_tables(now)) {
       // A panic at one table mustn't end the server.
-      tasks.isolated(() => call_time(table_name)) catch report {
+      tasks.isolated(() => keep_time(table_name)) catch report {
         Log.line("couldn't end a turn: {report}")
       }
     }
   }
 }
 
-fn call_time(table_name: Str) {
-  shared_state.change(SharedHall, (hall, tx) => hall.call_time(edit tx, table_name))
+fn keep_time(table_name: Str) {
+  shared_state.change(SharedHall, (hall, tx) => hall.keep_time(edit tx, table_name))
 }

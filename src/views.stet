@@ -1,5 +1,5 @@
 // What players are told about a game. A view that takes a `viewer` is for that player alone, and
-// `bot_seats` are the seats that a bot plays, which are never waited for.
+// `played_by_bots` are the seats of bots and of people who have left, which are never waited for.
 import unicode
 import ./drawing
 import ./game { Game }
@@ -36,20 +36,20 @@ pub fn tastes(game: Game, viewer: Seat) -> Text {
 
 fn score(game: Game, viewer: Seat) -> Text { "Your score is {game.score(viewer)}." }
 
-pub fn overview(game: Game, names: [Text], bot_seats: [Seat], viewer: Seat) -> Text {
-  request = prompt(game, names, bot_seats, viewer)
+pub fn overview(game: Game, names: [Text], played_by_bots: [Seat], viewer: Seat) -> Text {
+  request = prompt(game, names, played_by_bots, viewer)
   [board(game, names), tastes(game, viewer), score(game, viewer), request].join("\n")
 }
 
 // What the game is waiting for, under the dishes that are at stake.
-pub fn prompt(game: Game, names: [Text], bot_seats: [Seat], viewer: Seat) -> Text {
+pub fn prompt(game: Game, names: [Text], played_by_bots: [Seat], viewer: Seat) -> Text {
   request = match game.phase {
     :voting(votes) => match votes[viewer] {
-      some(side) => and_waiting("You've voted {side.name}.", game, names, bot_seats)
+      some(side) => and_waiting("You've voted {side.name}.", game, names, played_by_bots)
       none => "Type vote a or vote b."
     }
     :moving(movers) if movers[0] == viewer => "Your move: sprout HEAD, graft HEAD PLACE, or pass."
-    :moving(_) => waiting_for(game, names, bot_seats) else ""
+    :moving(_) => waiting_for(game, names, played_by_bots) else ""
     :over => panic("a finished game waits for nothing")
   }
 
@@ -70,20 +70,20 @@ fn dishes(game: Game, viewer: Seat) -> Text {
 fn flavors_of(dish: Dish) -> Text { "{dish.first.name}, {dish.second.name}" }
 
 // Returns none if there's nobody to name.
-pub fn waiting_for(game: Game, names: [Text], bot_seats: [Seat]) -> Text? {
-  awaited = game.awaited().filter(seat => not bot_seats.has(seat))
+pub fn waiting_for(game: Game, names: [Text], played_by_bots: [Seat]) -> Text? {
+  awaited = game.awaited().filter(seat => not played_by_bots.has(seat))
   if awaited.is_empty() { return none }
   verb = if game.phase is :moving(_) { "move" } else { "vote" }
   "Waiting for {list_names(awaited, names)} to {verb}."
 }
 
-fn and_waiting(news: Str, game: Game, names: [Text], bot_seats: [Seat]) -> Text {
-  waiting = waiting_for(game, names, bot_seats) else return news
+fn and_waiting(news: Str, game: Game, names: [Text], played_by_bots: [Seat]) -> Text {
+  waiting = waiting_for(game, names, played_by_bots) else return news
   "{news} {waiting}"
 }
 
-pub fn vote_cast(game: Game, names: [Text], bot_seats: [Seat], voter: Seat) -> Text {
-  and_waiting("{names[voter]} has voted.", game, names, bot_seats)
+pub fn vote_cast(game: Game, names: [Text], played_by_bots: [Seat], voter: Seat) -> Text {
+  and_waiting("{names[voter]} has voted.", game, names, played_by_bots)
 }
 
 // Names the day, since a vote that's sent just too late for one count goes to the next.
