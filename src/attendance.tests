@@ -325,7 +325,7 @@ test "whoever comes and goes, a game waits for the right players, for the right 
   play_sitting(if is_large { 5 } else { 3 }, events)
 }
 
-test "so it does among bots, which vote and move as the rules say, and never alone" (
+test "a game waits for the right people among bots, which play by the rules and never alone" (
   is_large: Bool,
   pick: Chair,
   events: List<Event>,
@@ -334,14 +334,14 @@ test "so it does among bots, which vote and move as the rules say, and never alo
   play_sitting(count, events, bots: 1 + pick % (count - 1))
 }
 
-test "so it does for a player who's cut off again and again, on any day and at any second" {
+test "a game waits the right time for a player who's cut off repeatedly, on any day and second" {
   (day, delay) = (each(0, 5, 6), each(1..=12))
   votes: List<Event> = [:one(0, :vote_b), :one(1, :vote_b)]
   cuts: List<Event> = [:one(2, :drop), :pause(delay), :one(2, :rejoin), :one(2, :drop)]
   play_sitting(3, List.filled(day, Event.all(:vote_a)) + votes + cuts)
 }
 
-test "so it does when everyone's cut off, and the timekeeper is late" {
+test "a game waits the right time when everyone's cut off, and the timekeeper is late" {
   (day, delay) = (each(0, 6), each(1..=12))
   cuts: List<Event> = [:one(0, :vote_b), :all(:drop), :pause(delay), :one(3, :rejoin)]
   play_sitting(5, List.filled(day, Event.all(:vote_a)) + cuts)

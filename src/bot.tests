@@ -39,7 +39,7 @@ test "a bot makes the model's move" (players: FewPlayers, steps: FewMoves, pick:
   expect_models_move(players, steps, pick % players)
 }
 
-test "so does each bot at each size of table, with twins and a fork that has straightened" {
+test "each bot makes the model's move at each size of table, with twins and a straightened fork" {
   players = each(3..=7)
   steps: List<Growth> = [
     :onto_head(1, 2),

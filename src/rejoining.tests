@@ -8,8 +8,8 @@ import ./replies { game_over_text, rejoin_in, token_of }
 
 with SharedHall = hall.new(10s)
 
-// `away` is cut off from a game, and `unseated` has no seat to take back.
-type Standing = here | away | left | unseated
+// A guest who's `unseated` has no seat to take back.
+type Standing = here | cut_off | left | unseated
 
 // `ending` is what the guest should be told of their latest game, if it reached a bill.
 type Guest { client: ClientId, token: Text, standing: Standing = :here, ending: Text = "" }
@@ -102,7 +102,7 @@ fn Club.play(edit self, event: Event) {
     :start => @start()
     :run_out_the_clock => @run_out_the_clock()
     :leave(pick) => @go(pick, :left)
-    :drop(pick) => @go(pick, :away)
+    :drop(pick) => @go(pick, :cut_off)
     :rejoin(pick) => if not @guests.is_empty() { @rejoin(pick % @guests.size) }
   }
 

@@ -279,7 +279,7 @@ test "every line of a week is the one that the rules call for" (
   play_week(count, plans)
 }
 
-test "so is every line of a busy week, at each size of table" {
+test "every line of a busy week is the one that the rules call for, at each size of table" {
   votes = [Vote.a, :b, :b_then_a, :a_then_b, :b, :a, :silent, :a, :b, :a, :b]
   var plans = [[Plan { vote: :a, turn: :pass }; max_players]; 7]
   for day in 0..7 {
