@@ -30,14 +30,8 @@ claim never uses Game.move except [Party.move, Party.end_turn]
 claim never uses Game.serve except [Party.end_turn]
 claim never uses Party.end_turn except [Party.time_out_turn, Party.end_finished_turns]
 claim never uses Party.time_out_turn except [Party.keep_time]
-
-claim never uses Party.see_off except [
-  Party.leave,
-  Party.cut_off,
-  Party.keep_time,
-  Party.dismiss_bot,
-]
-
+claim never uses Party.unseat except [Party.leave, Party.cut_off, Party.dismiss_bot]
+claim never uses Party.leave_game except [Party.leave, Party.keep_time]
 claim never uses Party.leave except [Hall.run]
 claim never uses views.bill except [Bill.new]
 claim never uses Bill.new except [Party.open_turn]

@@ -56,8 +56,8 @@ spec fn is_played_by_bot(members: [Member], seat: Seat) -> Bool {
 // one turn time.
 data Wait { since: MonotonicTime, absentee: Seat? }
 
-// A game is put away as soon as it's over. Each seat's `airtime` stays with the table, so nobody
-// gets more by reconnecting.
+// A game is put away as soon as it's over, or all its people have left. Each seat's `airtime` stays
+// with the table, so nobody gets more by reconnecting.
 pub type Party {
   turn_time: Duration,
   airtime: [Bucket; max_players],
@@ -142,7 +142,7 @@ fn Party.dismiss_bot(edit self, name: Str) {
   if @game is not none { fail Refusal.already_started }
   seat = @members.find_where(member => member.name == name and member.presence is :bot)
     else fail Refusal.no_such_bot
-  @see_off(seat)
+  @unseat(seat)
 
   // Those who move up a seat take their airtime along, or a dismissal would be charged to a
   // neighbor.
@@ -176,7 +176,9 @@ pub fn Party.rejoin(edit self, client: ClientId, token: Str) -> ClientId? {
 }
 
 pub fn Party.leave(edit self, client: ClientId) {
-  @see_off(@seat_of(client))
+  seat = @seat_of(client)
+  if @game is none { return @unseat(seat) }
+  @leave_game(seat)
   @end_finished_turns()
 }
 
@@ -196,27 +198,27 @@ pub fn Party.cut_off(edit self, client: ClientId) {
 
   seat = @seat_of(client)
   if @game is none {
-    @see_off(seat)
+    @unseat(seat)
   } else {
     @members[seat].presence = :cut_off(Clock.monotonic())
     @announce("{@members[seat].name} is cut off.")
   }
 }
 
-fn Party.see_off(edit self, seat: Seat) {
+// Takes a person or a bot off the table, between games.
+fn Party.unseat(edit self, seat: Seat) {
+  @announce("{@members[seat].name} leaves.")
+  _ = @members.remove(seat)
+}
+
+// A person who leaves a game keeps their seat, and a bot plays it. When the last one leaves, the
+// game is put away unfinished, or the bots would play on to a bill.
+fn Party.leave_game(edit self, seat: Seat) {
   name = @members[seat].name
+  is_last_person = @members.count(member => not member.is_played_by_bot()) == 1
   @announce("{name} leaves.")
-  if @game is none {
-    _ = @members.remove(seat)
-    return
-  }
-
-  // If this is the last person, the table closes instead.
-  if @members.count(member => not member.is_played_by_bot()) > 1 {
-    @announce("A bot plays for {name}.")
-  }
-
-  @members[seat].presence = :left
+  if is_last_person { @put_game_away() } else { @announce("A bot plays for {name}.") }
+  @members[seat].presence = :left  // This comes last, so that they read the news too.
 }
 
 pub fn Party.act(edit self, client: ClientId, action: Action) {
@@ -275,7 +277,7 @@ pub fn Party.keep_time(edit self, now: MonotonicTime) {
     party.turn_began is some(began) and now - began >= party.turn_time
   }
 
-  claim before Party.see_off(party, seat) {
+  claim before Party.leave_game(party, seat) {
     party.members.get(seat)?.presence is some(:cut_off(since)) and now - since >= party.turn_time
   }
 
@@ -288,9 +290,8 @@ pub fn Party.keep_time(edit self, now: MonotonicTime) {
 
   while @overdue_wait(now) is some(wait) {
     if wait.absentee is some(seat) {
-      @see_off(seat)
+      @leave_game(seat)
       @end_finished_turns()
-      if @is_deserted() { @turn_began = none }  // Otherwise bots could play on to a bill.
     } else {
       @time_out_turn()
     }
@@ -392,8 +393,7 @@ fn Party.report_move(edit self, seat: Seat, move: Move) {
   @open_turn()
 }
 
-// A turn is finished when only bots have yet to act in it. A deserted table is about to close,
-// so its game isn't played out.
+// A turn is finished when only bots have yet to act in it.
 fn Party.end_finished_turns(edit self) {
   claim before Party.end_turn(party) {
     party.game is some(game) and every seat: Seat {
@@ -401,7 +401,6 @@ fn Party.end_finished_turns(edit self) {
     }
   }
 
-  if @is_deserted() { return }
   while @game is some(game) and game.awaited().all(seat => @members[seat].is_played_by_bot()) {
     @end_turn()
   }
@@ -474,7 +473,7 @@ fn Party.open_turn(edit self) {
 
   game = @game else panic("there's no game")
   (names, played_by_bots) = (@names(), @played_by_bots())
-  @turn_began = if game.phase is :over { none } else { Clock.monotonic() }
+  @turn_began = Clock.monotonic()
   match game.phase {
     :voting(_) => {
       @announce("\n{views.heading(game)}\n{views.board(game, names)}")
@@ -491,11 +490,16 @@ fn Party.open_turn(edit self) {
       bill = Bill(game, names, @tokens())
       @announce("\n{bill.text}")
       @milestones.push(:ended(bill))
-      @game = none
+      @put_game_away()
       @members.retain(member => member.presence is :connected(_) | :bot)
       @announce(@start_hint())
     }
   }
+}
+
+fn Party.put_game_away(edit self) {
+  @game = none
+  @turn_began = none
 }
 
 fn Party.overview(self, seat: Seat) -> Text {

@@ -270,8 +270,20 @@ test "a game is always waiting for someone who hasn't left" (
   for step in steps {
     party.step(step)
     game = party.game else return
-    expect party.is_deserted() or game.awaited().any(seat => not party.played_by_bots().has(seat))
+    expect game.awaited().any(seat => not party.played_by_bots().has(seat))
   }
+}
+
+test "when the last person leaves, the game is put away with no bill, and its clock stops" {
+  var party = party_with(3)
+  _ = party.take_milestones()
+  for _ in 0..6 { party.step(:all_vote(0)) }
+  for step in [Step.leave(0), :cut_off(1), :leave(2)] { party.step(step) }
+  expect party.is_voting()
+
+  for step in [Step.rejoin(1), :leave(1)] { party.step(step) }
+  expect party.is_deserted() and party.game is none and party.take_milestones().is_empty()
+  expect not party.is_overdue(Clock.monotonic() + 1h)
 }
 
 // Tells one turn from the next: the number of lunches served, and whose move it is.
