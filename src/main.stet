@@ -34,7 +34,7 @@ claim never uses Party.unseat except [Party.leave, Party.cut_off, Party.dismiss_
 claim never uses Party.leave_game except [Party.leave, Party.keep_time]
 claim never uses Party.leave except [Hall.run]
 claim never uses views.bill except [Bill.new]
-claim never uses Bill.new except [Party.open_turn]
+claim never uses Bill.new except [Party.present_bill]
 claim never uses Archive.find except [Hall.rejoin]
 
 // The exit code is 2 for a bad option, and 1 for any other failure.

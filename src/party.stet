@@ -461,16 +461,10 @@ fn cast_bot_votes(edit game: Game, members: [Member]) {
 fn Party.report_lunch(edit self, ballots: Ballots) {
   game = @game else panic("there's no game")
   for seat in @listeners() { @tell(seat, views.lunch(game, @names(), seat, ballots)) }
-  @open_turn()
+  if game.phase is :over { @finish_game() } else { @open_turn() }
 }
 
 fn Party.open_turn(edit self) {
-  // A bill is only kept for the people who have a seat in its game.
-  claim before Bill.new(game, _, tokens) {
-    old @game == game
-      and every token in tokens { (old @members).any(member => member.token == token) }
-  }
-
   game = @game else panic("there's no game")
   (names, played_by_bots) = (@names(), @played_by_bots())
   @turn_began = Clock.monotonic()
@@ -486,15 +480,36 @@ fn Party.open_turn(edit self) {
         if seat != movers[0] { @tell(seat, waiting) }
       }
     }
-    :over => {
-      bill = Bill(game, names, @tokens())
-      @announce("\n{bill.text}")
-      @milestones.push(:ended(bill))
-      @put_game_away()
-      @members.retain(member => member.presence is :connected(_) | :bot)
-      @announce(@start_hint())
-    }
+    :over => panic("a finished game has no turn")
   }
+}
+
+fn Party.finish_game(edit self) {
+  proved require @game is some(game) and game.phase is :over
+
+  @present_bill()
+  @put_game_away()
+  @free_absent_seats()
+  @announce(@start_hint())
+}
+
+fn Party.present_bill(edit self) {
+  proved require @game is some(game) and game.phase is :over
+
+  // A bill is only kept for the people who have a seat in its game.
+  claim before Bill.new(game, _, tokens) {
+    old @game == game
+      and every token in tokens { (old @members).any(member => member.token == token) }
+  }
+
+  bill = Bill(@game else panic("there's no game"), @names(), @tokens())
+  @announce("\n{bill.text}")
+  @milestones.push(:ended(bill))
+}
+
+// Only a game keeps a seat for a person who has left, or is cut off.
+fn Party.free_absent_seats(edit self) {
+  @members.retain(member => member.presence is :connected(_) | :bot)
 }
 
 fn Party.put_game_away(edit self) {
