@@ -13,15 +13,14 @@ import ./token { Token }
 import ./views
 import ./voting { Ballots, Side }
 
+part party/late_votes
+
 // The bytes that one seat may have each of the others sent, by talking or by coming and going. All
 // seven bursts together have to fit well within an outbox.
 const airtime_limit = BucketLimit { n: 10 << 10, per: 1s, burst: 4 << 10 }
 
 // This covers the news of a player's arrival, and of their being cut off and leaving.
 const arrival_size = 256
-
-// For this long after a player's time has run out, their vote was probably meant for that count.
-const late_vote_window = 3s
 
 pub type ClientId = distinct Int
 pub data Letter { to: ClientId, text: Text }
@@ -30,9 +29,6 @@ pub type Milestone = started(tokens: List<Token>) | ended(Bill)
 // A game waits for a player who's cut off, and a bot plays for one who has left. Either keeps their
 // seat until it ends.
 type Presence = connected(ClientId) | cut_off(since: MonotonicTime) | left | bot
-
-// A count for which a player's time ran out.
-data Miss { day: Size, at: MonotonicTime }
 
 // Whoever has a member's token may take their seat, so a bot has none. `miss` is their latest,
 // until they vote or move.
@@ -313,13 +309,7 @@ fn Party.overdue_wait(self, now: MonotonicTime) -> Wait? {
 // Ends a turn that has taken too long.
 fn Party.time_out_turn(edit self) {
   @announce("Time's up.")
-  if @game is some(game) and game.phase is :voting(_) {
-    miss = Miss { day: game.served.size, at: Clock.monotonic() }
-    for seat in game.awaited() {
-      if not @members[seat].is_played_by_bot() { @members[seat].miss = miss }
-    }
-  }
-
+  @note_misses()
   @end_turn()
   @end_finished_turns()
 }
@@ -358,12 +348,7 @@ fn Party.vote(edit self, seat: Seat, side: Side) {
   }
 
   edit game = @game else fail Refusal.not_started
-  if game.phase is :voting(_)
-      and @members[seat].miss.take() is some(miss)
-      and Clock.monotonic() - miss.at < late_vote_window {
-    // This isn't a Refusal, which would be undone, and so refuse the next vote too.
-    return @tell(seat, views.too_late(game, miss.day))
-  }
+  if @members[seat].day_just_missed(game) is some(day) { return @refuse_late_vote(seat, day) }
 
   is_first_vote = game.awaited().has(seat)
   game.vote(seat, side)
@@ -373,6 +358,7 @@ fn Party.vote(edit self, seat: Seat, side: Side) {
   }
 
   @tell(seat, reply)
+  @clear_miss(seat)
 }
 
 fn Party.move(edit self, seat: Seat, move: Move) {
@@ -380,7 +366,7 @@ fn Party.move(edit self, seat: Seat, move: Move) {
 
   edit game = @game else fail Refusal.not_started
   game.move(seat, move)
-  @members[seat].miss = none
+  @clear_miss(seat)
   @report_move(seat, move)
 }
 
