@@ -196,7 +196,7 @@ fn Hall.settle(edit self, edit tx: Tx, table_name: Str) {
 }
 
 pub fn Hall.refuse(edit self, edit tx: Tx, client: ClientId, refusal: Refusal) {
-  text = "! {refusal.message}"
+  text = refusal.line()
   if refusal == :bad_token { @hang_up(edit tx, client, text) } else { @tell(edit tx, client, text) }
 }
 

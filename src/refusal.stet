@@ -1,4 +1,6 @@
 // Every reason to turn a command down, and what the player is told.
+
+// A command that fails with one of these is undone.
 pub table Refusal | message: Str {
   unreadable      | "Send plain UTF-8 text, with no control characters."
   unknown_command | "That isn't a command. Type help for the list."
@@ -28,3 +30,12 @@ pub table Refusal | message: Str {
   no_such_player  | "Nobody at this table has that name."
   bad_token       | "No seat at that table is kept for that token."
 }
+
+pub fn Refusal.line(self) -> Text { line_for(@message) }
+
+// The one reason that isn't a Refusal, since a table has to remember that it has given it.
+pub fn too_late(missed_day: Str, open_day: Str) -> Text {
+  line_for("Too late for {missed_day}'s lunch. Vote again for {open_day}'s.")
+}
+
+fn line_for(reason: Str) -> Text { "! {reason}" }

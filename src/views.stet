@@ -7,6 +7,7 @@ import ./hydra { Hydra }
 import ./menu { Dish, Meal, days }
 import ./move { Move, after_move }
 import ./power { combination_count, power_of }
+import ./refusal
 import ./seats { Seat }
 import ./voting { Ballots, Side }
 
@@ -86,13 +87,13 @@ pub fn vote_cast(game: Game, names: [Text], played_by_bots: [Seat], voter: Seat)
   and_waiting("{names[voter]} has voted.", game, names, played_by_bots)
 }
 
-// Names the day, since a vote that's sent just too late for one count goes to the next.
+// Names the day, since there's no pause between one day's count and the next day's vote.
 pub fn vote_taken(game: Game, side: Side) -> Text {
   "Your vote is {side.name}: {game.next_meal().dish(side).title}, on {days[game.served.size]}."
 }
 
 pub fn too_late(game: Game, missed_day: Size) -> Text {
-  "! Too late for {days[missed_day]}'s lunch. Vote again for {days[game.served.size]}'s."
+  refusal.too_late(days[missed_day], days[game.served.size])
 }
 
 pub fn voting_record(game: Game, names: [Text], viewer: Seat, voter: Seat) -> Text {
