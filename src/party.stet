@@ -7,6 +7,7 @@ import ./command { Action, Command }
 import ./game { Game, is_due }
 import ./menu
 import ./move { Move }
+import ./notices
 import ./refusal { Refusal }
 import ./seats { Seat, max_players, min_players }
 import ./token { Token }
@@ -37,6 +38,10 @@ type Member { name: Text, token: Token?, presence: Presence, miss: Miss? = none 
 
 fn Member.client(self) -> ClientId? {
   if @presence is :connected(client) { client } else { none }
+}
+
+fn Member.label(self) -> Text {
+  if @presence is :bot { notices.bot_label(@name) } else { @name }
 }
 
 fn Member.is_kept_for(self, token: Str) -> Bool { @token is some(own) and own.matches(token) }
@@ -124,8 +129,8 @@ fn Party.admit(edit self, newcomer: Member) {
   if @names().has(newcomer.name) { fail Refusal.name_taken }
   if @members.size >= max_players { fail Refusal.table_full }
   @members.push(newcomer)
-  @announce("{newcomer.name} sits down. {@roll_call()}")
-  @announce(@start_hint())
+  @announce(notices.sits_down(newcomer.name, @roll_call()))
+  @announce(notices.start_hint(@members.size))
 }
 
 fn Party.dismiss_bot(edit self, name: Str) {
@@ -165,7 +170,7 @@ pub fn Party.rejoin(edit self, client: ClientId, token: Str) -> ClientId? {
   seat = @seat_kept_for(token) else fail Refusal.bad_token
   displaced = @members[seat].client()
   @members[seat].presence = :connected(client)
-  @announce("{@members[seat].name} is back.")
+  @announce(notices.comes_back(@members[seat].name))
   if @game is some(game) and views.eaten(game, seat) is some(lunches) { @tell(seat, lunches) }
   @tell(seat, @overview(seat))
   displaced
@@ -197,13 +202,13 @@ pub fn Party.cut_off(edit self, client: ClientId) {
     @unseat(seat)
   } else {
     @members[seat].presence = :cut_off(Clock.monotonic())
-    @announce("{@members[seat].name} is cut off.")
+    @announce(notices.cut_off(@members[seat].name))
   }
 }
 
 // Takes a person or a bot off the table, between games.
 fn Party.unseat(edit self, seat: Seat) {
-  @announce("{@members[seat].name} leaves.")
+  @announce(notices.leaves(@members[seat].name))
   _ = @members.remove(seat)
 }
 
@@ -212,8 +217,8 @@ fn Party.unseat(edit self, seat: Seat) {
 fn Party.leave_game(edit self, seat: Seat) {
   name = @members[seat].name
   is_last_person = @members.count(member => not member.is_played_by_bot()) == 1
-  @announce("{name} leaves.")
-  if is_last_person { @put_game_away() } else { @announce("A bot plays for {name}.") }
+  @announce(notices.leaves(name))
+  if is_last_person { @put_game_away() } else { @announce(notices.bot_stands_in(name)) }
   @members[seat].presence = :left  // This comes last, so that they read the news too.
 }
 
@@ -308,7 +313,7 @@ fn Party.overdue_wait(self, now: MonotonicTime) -> Wait? {
 
 // Ends a turn that has taken too long.
 fn Party.time_out_turn(edit self) {
-  @announce("Time's up.")
+  @announce(notices.time_is_up)
   @note_misses()
   @end_turn()
   @end_finished_turns()
@@ -324,7 +329,7 @@ fn Party.start(edit self) {
 }
 
 fn Party.begin(edit self, take game: Game) {
-  @announce("The hydra wakes up hungry. You have {@turn_time} for each vote or move.")
+  @announce(notices.game_begins(@turn_time))
   for seat in game.seats() { @tell(seat, views.tastes(game, seat)) }
   @game = game
   @milestones.push(:started(@tokens()))
@@ -476,7 +481,7 @@ fn Party.finish_game(edit self) {
   @present_bill()
   @put_game_away()
   @free_absent_seats()
-  @announce(@start_hint())
+  @announce(notices.start_hint(@members.size))
 }
 
 fn Party.present_bill(edit self) {
@@ -514,24 +519,11 @@ fn Party.voting_record(self, viewer: Seat, name: Str) -> Text {
   views.voting_record(game, @names(), viewer, voter)
 }
 
-fn Party.speech(self, seat: Seat, message: Str) -> Text { "<{@members[seat].name}> {message}" }
-
-fn Party.roll_call(self) -> Text {
-  names = @members.map(member => if member.presence is :bot {
-    "{member.name} (bot)"
-  } else {
-    member.name
-  })
-
-  "At the table: {names.join(", ")}."
+fn Party.speech(self, seat: Seat, message: Str) -> Text {
+  notices.speech(@members[seat].name, message)
 }
 
-fn Party.start_hint(self) -> Text {
-  missing = min_players - @members.size
-  if missing <= 0 { return "Type start when everyone's here." }
-  players = missing.with_noun("more player", "more players")
-  "A game needs {players}. Type bot NAME to add a computer player."
-}
+fn Party.roll_call(self) -> Text { notices.roll_call(@members.map(member => member.label())) }
 
 fn Party.seat_of(self, client: ClientId) -> Seat {
   @members.find_where(member => member.client() == client) else panic("the client sits elsewhere")
