@@ -14,17 +14,12 @@ import ./token { Token }
 import ./views
 import ./voting { Ballots, Side }
 
+part party/airtime
+part party/clock
 part party/late_votes
-
-// The bytes that one seat may have each of the others sent, by talking or by coming and going. All
-// seven bursts together have to fit well within an outbox.
-const airtime_limit = BucketLimit { n: 10 << 10, per: 1s, burst: 4 << 10 }
-
-// This covers the news of a player's arrival, and of their being cut off and leaving.
-const arrival_size = 256
+part party/mail
 
 pub type ClientId = distinct Int
-pub data Letter { to: ClientId, text: Text }
 pub type Milestone = started(tokens: List<Token>) | ended(Bill)
 
 // A game waits for a player who's cut off, and a bot plays for one who has left. Either keeps their
@@ -53,12 +48,7 @@ spec fn is_played_by_bot(members: [Member], seat: Seat) -> Bool {
   members.get(seat)?.presence is some(:left | :bot)
 }
 
-// What a table has been waiting for: the end of the turn, or a player who's cut off. Each is given
-// one turn time.
-data Wait { since: MonotonicTime, absentee: Seat? }
-
-// A game is put away as soon as it's over, or all its people have left. Each seat's `airtime` stays
-// with the table, so nobody gets more by reconnecting.
+// A game is put away as soon as it's over, or all its people have left.
 pub type Party {
   turn_time: Duration,
   airtime: [Bucket; max_players],
@@ -73,8 +63,6 @@ pub fn Party.new(turn_time: Duration) -> Party {
   Party { turn_time, airtime: [Bucket.full(airtime_limit, Clock.monotonic()); max_players] }
 }
 
-pub fn Party.take_mail(edit self) -> List<Letter> { replace(edit @mail, []) }
-
 pub fn Party.take_milestones(edit self) -> List<Milestone> { replace(edit @milestones, []) }
 
 pub fn Party.keeps_seat_for(self, token: Str) -> Bool { @seat_kept_for(token) is not none }
@@ -82,24 +70,6 @@ pub fn Party.keeps_seat_for(self, token: Str) -> Bool { @seat_kept_for(token) is
 pub fn Party.is_deserted(self) -> Bool { @members.all(member => member.is_played_by_bot()) }
 
 pub fn Party.is_attended(self) -> Bool { @members.any(member => member.presence is :connected(_)) }
-
-// Returns false if the command has to wait. Votes and moves never do.
-pub fn Party.take_airtime(edit self, client: ClientId, command: Command) -> Bool {
-  (wanted, size) = match command {
-    :join(_, _) => (Seat.of(@members.size), arrival_size)
-    :rejoin(_, token) => (@seat_kept_for(token), arrival_size)
-    :at_table(:say(message)) => (some(@seat_of(client)), @speech(@seat_of(client), message).size)
-    :at_table(:seat_bot(_) | :dismiss_bot(_)) => (some(@seat_of(client)), arrival_size)
-    else => return true
-  }
-
-  seat = wanted else return true  // The command will be refused.
-  decision = @airtime[seat].try_take_many(airtime_limit, Clock.monotonic(), size) catch _ {
-    panic("a line is longer than a burst")
-  }
-
-  decision is :allowed
-}
 
 pub fn Party.join(edit self, client: ClientId, name: Str, token: Token) {
   claim succeeds
@@ -144,10 +114,7 @@ fn Party.dismiss_bot(edit self, name: Str) {
   seat = @members.find_where(member => member.name == name and member.presence is :bot)
     else fail Refusal.no_such_bot
   @unseat(seat)
-
-  // Those who move up a seat take their airtime along, or a dismissal would be charged to a
-  // neighbor.
-  for later in seat..@members.size { @airtime.swap(later, later + 1) }
+  @shift_airtime(seat)
 }
 
 // Returns the client that loses the seat, since a dead connection may still look open.
@@ -266,56 +233,6 @@ pub fn Party.act(edit self, client: ClientId, action: Action) {
       @tell(seat, views.preview(@game else fail Refusal.not_started, @names(), seat, move))
   }
 
-  @end_finished_turns()
-}
-
-pub fn Party.is_overdue(self, now: MonotonicTime) -> Bool { @overdue_wait(now) is not none }
-
-// Ends the waits that have taken too long, in the order in which they ran out.
-pub fn Party.keep_time(edit self, now: MonotonicTime) {
-  // Neither a turn nor a player who's cut off is given less than the turn time.
-  claim before Party.time_out_turn(party) {
-    party.turn_began is some(began) and now - began >= party.turn_time
-  }
-
-  claim before Party.leave_game(party, seat) {
-    party.members.get(seat)?.presence is some(:cut_off(since)) and now - since >= party.turn_time
-  }
-
-  // Nor is either given more.
-  claim if @turn_began is some(began) {
-    now - began < @turn_time and every member in @members {
-      if member.presence is :cut_off(since) { now - since < @turn_time }
-    }
-  }
-
-  while @overdue_wait(now) is some(wait) {
-    if wait.absentee is some(seat) {
-      @leave_game(seat)
-      @end_finished_turns()
-    } else {
-      @time_out_turn()
-    }
-  }
-}
-
-// Returns the longest wait, if it has run out.
-fn Party.overdue_wait(self, now: MonotonicTime) -> Wait? {
-  var longest = Wait { since: try @turn_began, absentee: none }
-  for seat, member in @members {
-    if member.presence is :cut_off(since) and since < longest.since {
-      longest = Wait { since, absentee: Seat(seat) }
-    }
-  }
-
-  if now - longest.since >= @turn_time { longest } else { none }
-}
-
-// Ends a turn that has taken too long.
-fn Party.time_out_turn(edit self) {
-  @announce(notices.time_is_up)
-  @note_misses()
-  @end_turn()
   @end_finished_turns()
 }
 
@@ -539,17 +456,6 @@ fn Party.tokens(self) -> List<Token> { @members.filter_map(member => member.toke
 
 fn Party.played_by_bots(self) -> List<Seat> { @seats_where(member => member.is_played_by_bot()) }
 
-// Views take time to draw, so they aren't drawn for the other seats.
-fn Party.listeners(self) -> List<Seat> { @seats_where(member => member.presence is :connected(_)) }
-
 fn Party.seats_where(self, is_wanted: fn(Member) -> Bool) -> List<Seat> {
   List.filled_by(@members.size, seat => Seat(seat)).filter(seat => is_wanted(@members[seat]))
-}
-
-fn Party.tell(edit self, seat: Seat, text: Str) {
-  if @members[seat].presence is :connected(to) { @mail.push(Letter { to, text }) }
-}
-
-fn Party.announce(edit self, text: Str) {
-  for seat in 0..@members.size { @tell(seat, text) }
 }
