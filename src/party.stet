@@ -18,6 +18,8 @@ part party/airtime
 part party/clock
 part party/late_votes
 part party/mail
+part party/presence
+part party/seating
 
 pub type ClientId = distinct Int
 pub type Milestone = started(tokens: List<Token>) | ended(Bill)
@@ -65,129 +67,9 @@ pub fn Party.new(turn_time: Duration) -> Party {
 
 pub fn Party.take_milestones(edit self) -> List<Milestone> { replace(edit @milestones, []) }
 
-pub fn Party.keeps_seat_for(self, token: Str) -> Bool { @seat_kept_for(token) is not none }
-
 pub fn Party.is_deserted(self) -> Bool { @members.all(member => member.is_played_by_bot()) }
 
 pub fn Party.is_attended(self) -> Bool { @members.any(member => member.presence is :connected(_)) }
-
-pub fn Party.join(edit self, client: ClientId, name: Str, token: Token) {
-  claim succeeds
-    == (old @game is none
-      and old @members.size < 7
-      and (old @members).all(member => member.name != name))
-  spec newcomer = Member { name, token, presence: :connected(client) }
-  claim @members == if succeeds { old @members + [newcomer] } else { old @members }
-
-  if @game is not none { fail Refusal.table_busy }
-  @admit(Member { name, token, presence: :connected(client) })
-}
-
-fn Party.seat_bot(edit self, name: Str) {
-  claim succeeds
-    == (old @game is none
-      and old @members.size < 7
-      and (old @members).all(member => member.name != name))
-  spec newcomer = Member { name, token: none, presence: :bot }
-  claim @members == if succeeds { old @members + [newcomer] } else { old @members }
-
-  if @game is not none { fail Refusal.already_started }
-  @admit(Member { name, token: none, presence: :bot })
-}
-
-fn Party.admit(edit self, newcomer: Member) {
-  if @names().has(newcomer.name) { fail Refusal.name_taken }
-  if @members.size >= max_players { fail Refusal.table_full }
-  @members.push(newcomer)
-  @announce(notices.sits_down(newcomer.name, @roll_call()))
-  @announce(notices.start_hint(@members.size))
-}
-
-fn Party.dismiss_bot(edit self, name: Str) {
-  // No person is ever dismissed, and no bot during a game.
-  spec found = (old @members).find(Member { name, token: none, presence: :bot })
-  claim succeeds == (old @game is none and found is not none)
-  claim @members
-    == if succeeds and found is some(at) { (old @members).without(at) } else { old @members }
-
-  if @game is not none { fail Refusal.already_started }
-  seat = @members.find_where(member => member.name == name and member.presence is :bot)
-    else fail Refusal.no_such_bot
-  @unseat(seat)
-  @shift_airtime(seat)
-}
-
-// Returns the client that loses the seat, since a dead connection may still look open.
-pub fn Party.rejoin(edit self, client: ClientId, token: Str) -> ClientId? {
-  claim succeeds == (old @members).any(member => member.token?.text == token)
-  claim if succeeds {
-    @members.any(member => member.token?.text == token and member.client() == client)
-  }
-
-  // No seat changes hands without its token, and nothing else about a seat changes.
-  claim @members.size == old @members.size and every seat, member in old @members {
-    @members[seat] == member
-      or (member.token?.text == token
-        and @members[seat] == Member { ..member, presence: :connected(client) })
-  }
-
-  // The game and the turn's clock are as they were.
-  claim identical(self, Party { ..old self, members: @members, mail: @mail })
-
-  seat = @seat_kept_for(token) else fail Refusal.bad_token
-  displaced = @members[seat].client()
-  @members[seat].presence = :connected(client)
-  @announce(notices.comes_back(@members[seat].name))
-  if @game is some(game) and views.eaten(game, seat) is some(lunches) { @tell(seat, lunches) }
-  @tell(seat, @overview(seat))
-  displaced
-}
-
-pub fn Party.leave(edit self, client: ClientId) {
-  seat = @seat_of(client)
-  if @game is none { return @unseat(seat) }
-  @leave_game(seat)
-  @end_finished_turns()
-}
-
-// The client's connection has ended. Outside a game, that's leaving.
-pub fn Party.cut_off(edit self, client: ClientId) {
-  // The game and the turn's clock are as they were, and so are the seats, but for this one's cut.
-  claim identical(self, Party { ..old self, members: @members, mail: @mail })
-  claim if @game is not none {
-    @members.size == old @members.size and every seat, member in old @members {
-      @members[seat] == member
-        or (member.client() == client
-          and @members[seat].presence is :cut_off(since)
-          and last Clock.monotonic returned since
-          and @members[seat] == Member { ..member, presence: :cut_off(since) })
-    }
-  }
-
-  seat = @seat_of(client)
-  if @game is none {
-    @unseat(seat)
-  } else {
-    @members[seat].presence = :cut_off(Clock.monotonic())
-    @announce(notices.cut_off(@members[seat].name))
-  }
-}
-
-// Takes a person or a bot off the table, between games.
-fn Party.unseat(edit self, seat: Seat) {
-  @announce(notices.leaves(@members[seat].name))
-  _ = @members.remove(seat)
-}
-
-// A person who leaves a game keeps their seat, and a bot plays it. When the last one leaves, the
-// game is put away unfinished, or the bots would play on to a bill.
-fn Party.leave_game(edit self, seat: Seat) {
-  name = @members[seat].name
-  is_last_person = @members.count(member => not member.is_played_by_bot()) == 1
-  @announce(notices.leaves(name))
-  if is_last_person { @put_game_away() } else { @announce(notices.bot_stands_in(name)) }
-  @members[seat].presence = :left  // This comes last, so that they read the news too.
-}
 
 pub fn Party.act(edit self, client: ClientId, action: Action) {
   // A client only votes and moves for its own seat, and as it asked.
@@ -415,11 +297,6 @@ fn Party.present_bill(edit self) {
   @milestones.push(:ended(bill))
 }
 
-// Only a game keeps a seat for a person who has left, or is cut off.
-fn Party.free_absent_seats(edit self) {
-  @members.retain(member => member.presence is :connected(_) | :bot)
-}
-
 fn Party.put_game_away(edit self) {
   @game = none
   @turn_began = none
@@ -444,10 +321,6 @@ fn Party.roll_call(self) -> Text { notices.roll_call(@members.map(member => memb
 
 fn Party.seat_of(self, client: ClientId) -> Seat {
   @members.find_where(member => member.client() == client) else panic("the client sits elsewhere")
-}
-
-fn Party.seat_kept_for(self, token: Str) -> Seat? {
-  Seat(try @members.find_where(member => member.is_kept_for(token)))
 }
 
 fn Party.names(self) -> List<Text> { @members.map(member => member.name) }
