@@ -19,6 +19,7 @@ const pace = rate_limit.BucketLimit { n: 10, per: 1s, burst: 30 }
 // How long a line waits before it asks for airtime again.
 const retry_delay = 100ms
 
+// Nothing ever wakes this. See `read_ahead`.
 const no_signal = tasks.Notify.new()
 
 pub const options: listener.Options = listener.Options {
@@ -66,7 +67,12 @@ fn deliver(edit connection: listener.Connection, text: Str) {
 // Takes in up to 64 KB of lines, until `time` is up or the client closes. Closing, or a write after
 // that, may reset the connection, and some systems then discard whatever hasn't been read.
 fn read_ahead(edit connection: listener.Connection, time: Duration) {
-  _ = connection.wait_for(no_signal, time, () => false) catch :aborted {}
+  // `wait_for` keeps whatever arrives during its wait for the next read, and that's all that we
+  // want of it. So it gets a signal that never comes, and a condition that never ends the wait.
+  _ = connection.wait_for(no_signal, time, () => false) catch :aborted {
+    // The connection was reset, but the lines that were kept can still be read. Failing here would
+    // drop them, so it's left to the read that finds no more to end the connection.
+  }
 }
 
 fn keep_pace(edit connection: listener.Connection, edit allowance: rate_limit.Bucket) {
@@ -75,6 +81,9 @@ fn keep_pace(edit connection: listener.Connection, edit allowance: rate_limit.Bu
   }
 }
 
+// The delay is spent reading ahead, but that returns early if the client closes. The sleep makes up
+// whatever is left, or the callers would retry in a busy loop for a closed client's waiting lines.
+// A shutdown doesn't end the reading, so it's looked for in between.
 fn pause(edit connection: listener.Connection, delay: Duration) {
   end = Clock.monotonic() + delay
   read_ahead(edit connection, delay)
