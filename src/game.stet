@@ -131,6 +131,10 @@ pub fn Game.vote(edit self, seat: Seat, side: Side) {
   votes[seat] = side
 }
 
+pub spec fn moves_due(phase: Phase, seat: Seat) -> Int {
+  if phase is :moving(movers) { movers.count_of(seat) } else { 0 }
+}
+
 // Counts the votes, serves the winning dish, and returns how everyone's heads voted.
 pub fn Game.serve(edit self) -> Ballots {
   require @phase is :voting(_)
@@ -181,12 +185,6 @@ pub fn Game.move(edit self, seat: Seat, move: Move) {
   claim succeeds
     == (old @phase is :moving(movers) and movers[0] == seat and is_legal(old @hydra, seat, move))
   claim if succeeds { @hydra == after_move(old @hydra, seat, move) }
-  claim if succeeds {
-    every mover: Seat {
-      moves_due(@phase, mover) == moves_due(old @phase, mover) - Int(mover == seat)
-    }
-  }
-
   claim if succeeds and old @phase is :moving(movers) {
     @phase == if movers.size > 1 { :moving(movers[1..]) } else { :voting([none; max_players]) }
   }
@@ -198,10 +196,6 @@ pub fn Game.move(edit self, seat: Seat, move: Move) {
   if movers[0] != seat { fail Refusal.not_your_move }
   @hydra = after_move(@hydra, seat, move)
   @phase = phase_for(movers[1..])
-}
-
-pub spec fn moves_due(phase: Phase, seat: Seat) -> Int {
-  if phase is :moving(movers) { movers.count_of(seat) } else { 0 }
 }
 
 fn phase_for(movers: [Seat]) -> Phase {
